@@ -39,3 +39,9 @@ pub fn Profile.at(self, row: F32) -> Spot? {
 }
 
 pub fn ground_at(terrain: Terrain, point: Vec2) -> Spot? { Profile(terrain, point.x).at(point.y) }
+
+// Whether no nearer hill stands between the eye and a spot.
+pub fn is_in_sight(terrain: Terrain, spot: Spot) -> Bool {
+  seen = ground_at(terrain, camera.project(spot.point)) else return false
+  (seen.point - spot.point).length() < 0.5
+}

@@ -1,0 +1,47 @@
+// A plot is the room that a figure and its shadow take up, on the ground and in the picture.
+import shading { Vec2, vec2 }
+import ../world/bounds { Bounds }
+import ../world/camera
+import ../world/profile { is_in_sight }
+import ../world/shadow { Caster }
+import ../world/silhouette { Body }
+import ../world/sun { Sun }
+import ../world/terrain { Spot, Terrain }
+
+const stage = Bounds { low: vec2(50, 300), high: vec2(camera.width - 50, camera.height - 60) }
+const meters_between_shadows: F32 = 5.5
+
+// On ground that gets less sunlight than this, a shadow is too faint to rely on.
+pub const least_sunlight: F32 = 0.55
+
+pub type Plot { body: Bounds, spine: List<Spot>, tip: Spot }
+
+pub fn Plot.new(caster: Caster, terrain: Terrain) -> Plot {
+  Plot {
+    body: Body(caster.figure).bounds().grown(8),
+    spine: caster.spine(terrain),
+    tip: caster.tip(terrain),
+  }
+}
+
+// Whether the figure and both ends of its shadow can be made out.
+pub fn Plot.is_legible(self, terrain: Terrain, sun: Sun) -> Bool {
+  stage.has(@body.low)
+    and stage.has(@body.high)
+    and @spine.all(spot => stage.has(drawn_at(spot)))
+    and @tip.sunlight(sun.direction()) >= least_sunlight
+    and is_in_sight(terrain, @spine[0])
+    and is_in_sight(terrain, @tip)
+}
+
+pub fn Plot.is_clear_of(self, other: Plot) -> Bool {
+  not (@body.overlaps(other.body) or @hides(other) or other.hides(self) or @crowds(other))
+}
+
+fn Plot.hides(self, other: Plot) -> Bool { other.spine.any(spot => @body.has(drawn_at(spot))) }
+
+fn Plot.crowds(self, other: Plot) -> Bool {
+  @spine.any(a => other.spine.any(b => (a.point - b.point).length() < meters_between_shadows))
+}
+
+fn drawn_at(spot: Spot) -> Vec2 { camera.project(spot.point) }
