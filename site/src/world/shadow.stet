@@ -1,5 +1,7 @@
 // Every shadow is cast here, in the one way. Nothing in this file knows of lies.
 import shading { Vec2, Vec3, vec2, vec3 }
+import ./bounds { Bounds }
+import ./camera
 import ./figure { Figure }
 import ./shapes { Ray }
 import ./silhouette { Silhouette }
@@ -17,6 +19,14 @@ const spine_steps = 16
 pub fn Caster.spine(self, terrain: Terrain) -> List<Spot> {
   (foot, tip) = (@figure.foot.point.xy(), @tip(terrain).point.xy())
   List.filled_by(spine_steps + 1, i => terrain.spot(foot.mix(tip, F32(i) / spine_steps)))
+}
+
+// A part of the picture that holds the whole shadow. The margin allows for the hills between the
+// spots where the corners land.
+pub fn Caster.extent(self, terrain: Terrain) -> Bounds {
+  corners = @figure.parts().flat_map(part => part.corners())
+  spots = corners.map(corner => terrain.landing(corner, @sun)) + @spine(terrain)
+  Bounds.around(spots.map(spot => camera.project(spot.point))).grown(12)
 }
 
 pub type Shadow { to_sun: Vec3, across: Vec3, up: Vec3, outline: Silhouette }

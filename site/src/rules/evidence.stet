@@ -1,0 +1,58 @@
+// Measures how much of a lie the player can really see.
+import shading { Vec2, vec2 }
+import ../world/camera
+import ../world/profile { Profile }
+import ../world/shadow { Caster, Shadow }
+import ../world/silhouette { Body }
+import ../world/terrain { Spot }
+import ./camp { Camp }
+import ./plot { least_sunlight }
+
+const spacing = 3
+
+// The area of the picture, in square units, that looks different when one figure casts `told` in
+// place of its honest shadow. Ground doesn't count if it's outside the picture, behind a hill or a
+// figure, dimly lit, or in another shadow.
+pub fn visible_change(camp: Camp, liar: Size, told: Caster) -> Int {
+  honest = camp.honest_casters()
+  shadows = honest.map(caster => Shadow(caster))
+  bodies = camp.figures.map(figure => Body(figure))
+  false_shadow = Shadow(told)
+  region = told.extent(camp.terrain).joined(honest[liar].extent(camp.terrain))
+  (left, right) = cells(region.low.x, region.high.x, camera.width)
+  (top, bottom) = cells(region.low.y, region.high.y, camera.height)
+  var area = 0
+  for column in left..right {
+    profile = Profile(camp.terrain, middle_of(column))
+    for row in top..bottom {
+      point = vec2(middle_of(column), middle_of(row))
+      spot = profile.at(point.y) else continue
+      if false_shadow.covers(spot.point) == shadows[liar].covers(spot.point) { continue }
+      if spot.sunlight(camp.sun.direction()) < least_sunlight { continue }
+      if is_shaded_by_another(shadows, liar, spot) or is_covered(bodies, point) { continue }
+      area += spacing * spacing
+    }
+  }
+
+  area
+}
+
+fn is_shaded_by_another(shadows: [Shadow], liar: Size, spot: Spot) -> Bool {
+  for i, shadow in shadows {
+    if i != liar and shadow.covers(spot.point) { return true }
+  }
+
+  false
+}
+
+fn is_covered(bodies: [Body], point: Vec2) -> Bool {
+  bodies.any(body => body.surface(point) is not none)
+}
+
+// The range of sampling cells between two coordinates, leaving out any beyond the picture's edges.
+fn cells(low: F32, high: F32, limit: Size) -> (Int, Int) {
+  count = limit / spacing
+  ((low / spacing).to_int_clamped(0, count), (high / spacing + 1).to_int_clamped(0, count))
+}
+
+fn middle_of(cell: Int) -> F32 { (F32(cell) + 0.5) * spacing }

@@ -1,0 +1,39 @@
+import ../world/figure { Figure }
+import ./lie { Lie }
+import ./samples { level_camp, standing }
+
+const too_long = Lie { fault: :length, amount: 30 }
+const wide_sail = Lie { fault: :outline, amount: 50 }
+
+// The first figure is the liar.
+fn change(lie: Lie, figures: [Figure]) -> Int {
+  camp = level_camp(figures)
+  visible_change(camp, 0, lie.falsify(camp.honest_casters()[0]))
+}
+
+test "an honest shadow changes nothing" {
+  camp = level_camp([standing(:ox, 0, 80)])
+  expect visible_change(camp, 0, camp.honest_casters()[0]) == 0
+}
+
+// The sail gains about 2.6 square meters, and its shadow five times that. The middle of the gain is
+// 62 meters away, where a square meter of ground fills 19 · 1000² / 62³ = 80 square units.
+test "the change is measured in square units of the picture" {
+  expect 950 <= change(wide_sail, [standing(:sail_wagon, 0, 80)]) <= 1200
+}
+
+test "a change that falls outside the picture doesn't count" {
+  expect change(wide_sail, [standing(:sail_wagon, 0, 39)]) == 0
+  expect change(too_long, [standing(:ox, 80, 80)]) == 0
+}
+
+test "a change inside another shadow doesn't count" {
+  giant = Figure { ..standing(:house_wagon, 0, 190), scale: 10 }
+  expect change(too_long, [standing(:ox, 0, 80)]) > 1000
+  expect change(too_long, [standing(:ox, 0, 80), giant]) == 0
+}
+
+test "a change behind another figure doesn't count" {
+  giant = Figure { ..standing(:house_wagon, 0, 14), scale: 6 }
+  expect change(too_long, [standing(:ox, 0, 80), giant]) == 0
+}

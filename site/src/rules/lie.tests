@@ -1,0 +1,20 @@
+import shading { Vec2, vec2 }
+import ../world/terrain { Terrain }
+import ./samples { standing, sun_ahead }
+
+// A mast is 7.2 meters tall, so its honest shadow runs 36 meters toward the eye.
+fn has_tip_at(lie: Lie, expected: Vec2) -> Bool {
+  honest = Caster { figure: standing(:banner_mast, 0, 0), sun: sun_ahead }
+  (lie.falsify(honest).tip(Terrain.level()).point.xy() - expected).length() < 0.02
+}
+
+expect has_tip_at(Lie { fault: :direction, amount: 30 }, vec2(-18, -31.18))
+expect has_tip_at(Lie { fault: :direction, amount: -30 }, vec2(18, -31.18))
+expect has_tip_at(Lie { fault: :length, amount: 25 }, vec2(0, -45))
+expect has_tip_at(Lie { fault: :length, amount: -25 }, vec2(0, -27))
+expect has_tip_at(Lie { fault: :outline, amount: 60 }, vec2(0, -36))
+
+test "a false outline resizes the feature by its amount" (amount: Amount) {
+  honest = Caster { figure: standing(:ox, 0, 0), sun: sun_ahead }
+  expect Lie { fault: :outline, amount }.falsify(honest).figure.feature_size == 100 + amount
+}
