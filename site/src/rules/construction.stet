@@ -1,0 +1,26 @@
+// A construction line starts at a shadow's tip and passes through the top of its figure. That's
+// the path of a ray of light, so however the ground rolls, an honest line goes on to the sun.
+import shading { Vec2, abs }
+import ../world/camera
+import ../world/shadow { Caster }
+import ./camp { Camp }
+
+// These are points of the picture.
+pub data Construction { foot: Vec2, peak: Vec2, tip: Vec2, sun: Vec2 }
+
+pub fn Construction.new(camp: Camp, caster: Caster) -> Construction {
+  Construction {
+    foot: camera.project(caster.figure.foot.point),
+    peak: camera.project(caster.figure.peak()),
+    tip: camera.project(caster.tip(camp.terrain).point),
+    sun: camera.sun_position(camp.sun),
+  }
+}
+
+// Where the line has got to, once it has gone as far as the sun.
+pub fn Construction.end(self) -> Vec2 { @tip + @heading() * (@sun - @tip).length() }
+
+// How far the line passes from the middle of the sun.
+pub fn Construction.miss(self) -> F32 { abs(@heading().cross(@sun - @tip)) }
+
+fn Construction.heading(self) -> Vec2 { (@peak - @tip).normalize_or_zero() }

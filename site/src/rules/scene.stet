@@ -1,0 +1,79 @@
+// A scene is a camp with one lie in it. The brief's rules are stated here.
+import random { Rng }
+import ../world/camera
+import ../world/shadow { Caster }
+import ./camp { Camp }
+import ./construction { Construction }
+import ./evidence { visible_change }
+import ./lie { Lie }
+import ./plot { Plot }
+
+// In square units of a picture that's 1600 by 1000.
+pub const least_visible_change = 400
+const most_camps_tried = 300
+
+// Only this file can make a Scene, so none exists whose lie can't be seen.
+pub type Scene { pub readonly camp: Camp, pub readonly liar: Size, pub readonly lie: Lie }
+  claim @liar < @camp.figures.size
+  claim visible_change(@camp, @liar, false_caster(@camp, @liar, @lie)) >= least_visible_change
+
+pub fn Scene.accept(camp: Camp, liar: Size, lie: Lie) -> Scene? {
+  claim if result is some(scene) { scene.liar == liar and scene.lie == lie }
+
+  if liar >= camp.figures.size { return none }
+  told = false_caster(camp, liar, lie)
+  if not is_exposed_by_its_line(camp, told, lie) or not blends_in(camp, liar, told) { return none }
+  if visible_change(camp, liar, told) < least_visible_change { return none }
+  Scene { camp, liar, lie }
+}
+
+// Pitches camps until one of them has a figure that can tell this lie.
+pub fn Scene.generate(edit rng: Rng, figure_count: Size, lie: Lie) -> Scene? {
+  claim if result is some(scene) { scene.lie == lie }
+
+  for _ in 0..most_camps_tried {
+    camp = Camp.pitch(edit rng, figure_count) else continue
+    for liar in rng.sample(List<Size>.filled_by(figure_count, i => i), figure_count) {
+      if Scene.accept(camp, liar, lie) is some(scene) { return scene }
+    }
+  }
+
+  none
+}
+
+// What each figure's shadow is cast from.
+pub fn Scene.casters(self) -> List<Caster> {
+  // Exactly one shadow is false, and every other comes from its own figure and the camp's sun.
+  claim result.size == @camp.figures.size
+  claim every i in 0..result.size {
+    identical(result[i], Caster { figure: @camp.figures[i], sun: @camp.sun }) == (i != @liar)
+  }
+
+  // The false one is false in the way that the player will be told.
+  claim identical(result[@liar], false_caster(@camp, @liar, @lie))
+
+  var casters = @camp.honest_casters()
+  casters[@liar] = false_caster(@camp, @liar, @lie)
+  casters
+}
+
+fn false_caster(camp: Camp, liar: Size, lie: Lie) -> Caster {
+  require liar < camp.figures.size
+
+  lie.falsify(Caster { figure: camp.figures[liar], sun: camp.sun })
+}
+
+// Right under the sun, a shadow of any length lines up with it, and the lines would prove nothing.
+fn is_exposed_by_its_line(camp: Camp, told: Caster, lie: Lie) -> Bool {
+  lie.fault == :outline or Construction(camp, told).miss() > camera.sun_radius + 4
+}
+
+// A false shadow is laid out as strictly as the others, or its untidiness would give it away.
+fn blends_in(camp: Camp, liar: Size, told: Caster) -> Bool {
+  plot = Plot(told, camp.terrain)
+  for i, other in camp.honest_casters() {
+    if i != liar and not plot.is_clear_of(Plot(other, camp.terrain)) { return false }
+  }
+
+  plot.is_legible(camp.terrain, camp.sun)
+}

@@ -1,0 +1,35 @@
+import random
+import ./lie { Fault }
+import ./samples { level_camp, standing }
+
+fn is_accepted(x: F32, y: F32, lie: Lie) -> Bool {
+  Scene.accept(level_camp([standing(:ox, x, y)]), 0, lie) is not none
+}
+
+test "a lie that's too small to see is refused" {
+  expect is_accepted(0, 70, Lie { fault: :outline, amount: 50 })
+  expect not is_accepted(0, 70, Lie { fault: :outline, amount: 5 })
+}
+
+test "a false length is refused right under the sun" {
+  expect is_accepted(35, 80, Lie { fault: :length, amount: -30 })
+  expect not is_accepted(0, 80, Lie { fault: :length, amount: -30 })
+}
+
+test "a false shadow may not leave the picture, or cross another" {
+  turned = Lie { fault: :direction, amount: 30 }
+  expect is_accepted(0, 80, turned) and not is_accepted(-40, 80, turned)
+  camp = level_camp([standing(:ox, -12, 80), standing(:ox, 0, 80)])
+  expect Scene.accept(camp, 1, turned) is none
+}
+
+test "every honest line meets the sun, and a false direction's or length's misses it" {
+  lie = Lie { fault: each(Fault.all), amount: each(-30, 30) }
+  var rng = random.new(each(0..3))
+  scene = Scene.generate(edit rng, 8, lie) else panic("no scene was found")
+  for i, caster in scene.casters() {
+    line = Construction(scene.camp, caster)
+    gap = (line.end() - camera.sun_position(scene.camp.sun)).length()
+    expect if i == scene.liar and lie.fault != :outline { gap > 22 } else { gap < 1 }
+  }
+}
