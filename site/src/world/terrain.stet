@@ -7,9 +7,9 @@ import ./sun { Sun }
 
 const meander_frequency: F32 = 0.085
 
-type Wave { frequency: Vec2, amplitude: F32, phase: F32, meander: F32 }
+pub data Wave { frequency: Vec2, amplitude: F32, phase: F32, meander: F32 }
 
-pub type Terrain { waves: List<Wave>, across_sun: Vec2 }
+pub data Terrain { waves: List<Wave>, across_sun: Vec2 }
 
 // A place on the ground. `slope` is the rise for each meter along x and along y.
 pub data Spot { point: Vec3, slope: Vec2 }
