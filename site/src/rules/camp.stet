@@ -1,15 +1,15 @@
 // A camp is the honest world: one sun, one terrain, and the figures that stand on it.
 import random { Rng }
 import shading { direction, vec2 }
+import ../world/camera
 import ../world/chance { between, either_sign }
 import ../world/figure { Figure, Kind }
-import ../world/profile { ground_at }
 import ../world/shadow { Caster }
 import ../world/sun { Sun }
 import ../world/terrain { Terrain }
 import ./plot { Plot }
 
-const tries_for_each_figure = 60
+const tries_for_each_figure = 250
 
 // The figures are in order from the left of the picture to the right.
 pub data Camp { sun: Sun, terrain: Terrain, figures: List<Figure> }
@@ -36,7 +36,7 @@ pub fn Camp.honest_casters(self) -> List<Caster> {
 
 fn Camp.find_place(self, edit rng: Rng, kind: Kind, taken: [Plot]) -> (Figure, Plot)? {
   for _ in 0..tries_for_each_figure {
-    figure = @propose_figure(edit rng, kind) else continue
+    figure = @propose_figure(edit rng, kind)
     plot = Plot(Caster { figure, sun: @sun }, @terrain)
     if taken.all(other => plot.is_clear_of(other)) and plot.is_legible(@terrain, @sun) {
       return (figure, plot)
@@ -47,8 +47,9 @@ fn Camp.find_place(self, edit rng: Rng, kind: Kind, taken: [Plot]) -> (Figure, P
 }
 
 // A figure stands roughly side on to both the sun and the eye, so its shadow resembles it.
-fn Camp.propose_figure(self, edit rng: Rng, kind: Kind) -> Figure? {
-  foot = try ground_at(@terrain, vec2(between(edit rng, 100, 1500), between(edit rng, 500, 730)))
+fn Camp.propose_figure(self, edit rng: Rng, kind: Kind) -> Figure {
+  sight = camera.sight_through(vec2(between(edit rng, 100, 1500), between(edit rng, 505, 730)))
+  foot = @terrain.spot(sight.xy() * (camera.eye.z / -sight.z))
   away = (foot.point.xy().normalize_or_zero() + @sun.heading() + vec2(0, 1)).normalize_or_zero()
   side_on = away.perpendicular() * F32(either_sign(edit rng))
   facing = side_on.rotate(direction(between(edit rng, -0.25, 0.25)))

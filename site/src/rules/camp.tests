@@ -1,5 +1,4 @@
 import random
-import ../world/camera
 import ../world/shadow { Shadow }
 
 fn pitched(seed: Int, count: Size) -> Camp {

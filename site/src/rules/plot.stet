@@ -9,7 +9,7 @@ import ../world/sun { Sun }
 import ../world/terrain { Spot, Terrain }
 
 const stage = Bounds { low: vec2(50, 300), high: vec2(camera.width - 50, camera.height - 60) }
-const meters_between_shadows: F32 = 5.5
+const meters_between_shadows: F32 = 5
 
 // On ground that gets less sunlight than this, a shadow is too faint to rely on.
 pub const least_sunlight: F32 = 0.55

@@ -1,4 +1,5 @@
 // A figure is one wagon, mast or animal, standing somewhere in a camp.
+import json { Json }
 import shading { Vec2, Vec3, vec2, vec3 }
 import ../models/animals
 import ../models/masts
@@ -18,6 +19,8 @@ pub table Kind  | label: Str      | feature: Str | has_wheels: Bool {
   strider       | "strider"       | "pack"       | false
   ox            | "dune ox"       | "hump"       | false
 }
+
+pub Kind is Json
 
 fn Kind.model(self) -> Model {
   match self {

@@ -1,0 +1,42 @@
+// A plan says what one camp of a journey is to hold. The same plan always gives the same scene.
+import random
+import ../world/chance { either_sign }
+import ./lie { Fault, Lie }
+import ./scene { Scene }
+
+pub const hardest_level = 8
+pub type Level = Int where 0 <= it <= hardest_level
+
+// `stop` counts a journey's camps from 0.
+pub data Plan { seed: Int, stop: Size, lie: Lie }
+
+pub fn Plan.new(seed: Int, stop: Size, level: Level) -> Plan {
+  var rng = random.stream(seed, 3 * stop)
+  fault = fault_at(seed, stop)
+  Plan { seed, stop, lie: Lie { fault, amount: either_sign(edit rng) * lie_size(fault, level) } }
+}
+
+pub fn Plan.scene(self) -> Scene? {
+  claim if result is some(scene) { scene.lie == @lie }
+
+  var rng = random.stream(@seed, 3 * @stop + 1)
+  figure_count = 6 + @stop / 3
+  Scene.generate(edit rng, figure_count, @lie)
+}
+
+fn lie_size(fault: Fault, level: Level) -> Int {
+  match fault {
+    :direction => [34, 28, 23, 19, 15, 12, 9, 7, 5][level]
+    :length => [60, 55, 50, 45, 40, 35, 30, 25, 20][level]
+    :outline => [75, 70, 65, 60, 54, 48, 42, 36, 30][level]
+  }
+}
+
+// Each run of three camps has one lie of each kind. A journey opens with a false direction, which
+// is the easiest to understand.
+fn fault_at(seed: Int, stop: Size) -> Fault {
+  var rng = random.stream(seed, 3 * (stop / 3) + 2)
+  var faults = rng.sample(Fault.all, 3)
+  if stop < 3 { faults.sort_by(fault => fault != :direction) }
+  faults[stop % 3]
+}
