@@ -1,0 +1,88 @@
+// A journey is one session: twelve camps, with one accusation at each.
+import json { Json }
+import ./plan { Plan }
+import ./verdict { Verdict, level_after }
+
+pub const camp_count = 12
+pub const sunline_count = 5
+
+pub type Phase = hunting | reviewing | finished
+
+// A hint that was spent on one figure of one camp.
+pub data Sunline { stop: Size, figure: Size }
+pub Sunline is Json
+
+pub type Journey {
+  pub readonly seed: Int,
+  pub readonly verdicts: List<Verdict> = [],
+  pub readonly sunlines: List<Sunline> = [],
+  is_reviewing: Bool = false,
+}
+  claim @verdicts.size <= camp_count and @sunlines.size <= sunline_count
+  claim if @is_reviewing { @verdicts.size > 0 }
+
+pub Journey is Json
+
+pub fn Journey.new(seed: Int) -> Journey { Journey { seed } }
+
+pub fn Journey.phase(self) -> Phase {
+  if @is_reviewing {
+    :reviewing
+  } else if @verdicts.size == camp_count {
+    :finished
+  } else {
+    :hunting
+  }
+}
+
+// The camp that's in view, counting from 0.
+pub fn Journey.stop(self) -> Size {
+  claim result < camp_count
+
+  if @phase() == :hunting { @verdicts.size } else { @verdicts.size - 1 }
+}
+
+// The verdict on the camp that's in view, once there is one.
+pub fn Journey.verdict(self) -> Verdict? { @verdicts.get(@stop()) }
+
+pub fn Journey.plan(self) -> Plan { @plan_at(@stop()) }
+
+// The next camp depends on this one's verdict, so it's known only once that's given.
+pub fn Journey.next_plan(self) -> Plan? {
+  if @is_reviewing and @verdicts.size < camp_count { @plan_at(@verdicts.size) } else { none }
+}
+
+fn Journey.plan_at(self, stop: Size) -> Plan { Plan(@seed, stop, level_after(@verdicts[..stop])) }
+
+pub fn Journey.judge(edit self, verdict: Verdict) {
+  // Nobody gets a second guess, and no earlier verdict is lost.
+  claim @verdicts
+    == if old @phase() == :hunting { old @verdicts + [verdict] } else { old @verdicts }
+  claim @phase() != :hunting and @stop() == old @stop()
+
+  if @phase() != :hunting { return }
+  @verdicts.push(verdict)
+  @is_reviewing = true
+}
+
+pub fn Journey.travel_on(edit self) {
+  // A camp can't be skipped to keep a miss off the record.
+  claim @verdicts == old @verdicts
+  claim if old @phase() == :hunting { identical(self, old self) }
+
+  @is_reviewing = false
+}
+
+pub fn Journey.sunlines_left(self) -> Size { sunline_count - @sunlines.size }
+
+pub fn Journey.has_sunline(self, figure: Size) -> Bool {
+  @sunlines.has(Sunline { stop: @stop(), figure })
+}
+
+pub fn Journey.can_draw_sunline(self, figure: Size) -> Bool {
+  @phase() == :hunting and @sunlines_left() > 0 and not @has_sunline(figure)
+}
+
+pub fn Journey.draw_sunline(edit self, figure: Size) {
+  if @can_draw_sunline(figure) { @sunlines.push(Sunline { stop: @stop(), figure }) }
+}

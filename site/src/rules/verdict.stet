@@ -1,0 +1,54 @@
+// What happened at each camp, and what that adds up to.
+import json { Json }
+import ../world/figure { Kind }
+import ./lie { Fault, Lie }
+import ./plan { Level, hardest_level }
+
+// `kind` is the liar's. `accused` is none if the player gave up.
+pub data Verdict { lie: Lie, kind: Kind, liar: Size, accused: Size? }
+pub Verdict is Json
+
+pub fn Verdict.is_caught(self) -> Bool { @accused == @liar }
+
+// A catch makes the next lie subtler and a miss makes it bolder, so the lies close in on the
+// smallest that this player can see.
+pub fn level_after(verdicts: [Verdict]) -> Level {
+  var level: Level = 0
+  for verdict in verdicts {
+    level = if verdict.is_caught() { min(level + 1, hardest_level) } else { max(level - 1, 0) }
+  }
+
+  level
+}
+
+pub fn largest_escaped(verdicts: [Verdict], fault: Fault) -> Int? {
+  claim every v in verdicts {
+    if v.lie.fault == fault and v.accused != v.liar {
+      result is some(size) and size >= v.lie.amount.abs()
+    }
+  }
+
+  claim if result is some(size) {
+    any v in verdicts {
+      v.lie.fault == fault and v.accused != v.liar and v.lie.amount.abs() == size
+    }
+  }
+
+  verdicts.filter(v => v.lie.fault == fault and not v.is_caught()).map(v => v.lie.size()).max()
+}
+
+pub fn smallest_caught(verdicts: [Verdict], fault: Fault) -> Int? {
+  claim every v in verdicts {
+    if v.lie.fault == fault and v.accused == v.liar {
+      result is some(size) and size <= v.lie.amount.abs()
+    }
+  }
+
+  claim if result is some(size) {
+    any v in verdicts {
+      v.lie.fault == fault and v.accused == v.liar and v.lie.amount.abs() == size
+    }
+  }
+
+  verdicts.filter(v => v.lie.fault == fault and v.is_caught()).map(v => v.lie.size()).min()
+}
