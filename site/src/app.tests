@@ -1,5 +1,38 @@
-import test_tabs { css, open_tab }
+import test_tabs { css, open_tab, wait }
+import ./playing { accuse, fresh_journey, resume, travel_on }
 
-test "the page paints a camp" with test_tabs {
-  expect open_tab("/").color_at(css("canvas"), 100, 400).a == 255
+with test_tabs
+
+test "a catch is explained, and makes the next lie subtler" {
+  set_time_limit(120s)
+  tab = resume(fresh_journey)
+  expect tab.count(css(".marker")) == 6 and tab.has_text(css(".turn"), "One of these 6 shadows")
+  expect tab.is_disabled("Pick a shadow in the picture")
+  accuse(tab, 1)
+  expect tab.texts(css(".turn h3, .finding"))
+    == ["Caught", "The liar was number 1. The strider's shadow was turned 34° from the sun's line."]
+  travel_on(tab)
+  expect tab.is_visible("The White Pan") and tab.is_disabled("Pick a shadow in the picture")
+  accuse(tab, 5)
+  expect tab.texts(css(".turn h3")) == ["Escaped"]
+  expect tab.has_text(css(".finding"), "Number 5 was honest. The liar was number 3.")
+  expect tab.has_text(css(".finding"), "The sail wagon's shadow was 55% too long")
+}
+
+test "giving up is an escape, and a reload gives no second guess" {
+  set_time_limit(120s)
+  tab = resume(fresh_journey)
+  tab.click("1: strider")
+  tab.click("I can't find it")
+  tab.reload()
+  wait(1s)
+  expect tab.texts(css(".turn h3")) == ["Escaped"] and tab.is_disabled("1: strider")
+}
+
+test "each visitor gets a journey of their own, as does one whose saved journey is broken" {
+  set_time_limit(120s)
+  first = open_tab("/", browser: "other")
+  second = resume(`{"seed": 1, "is_reviewing": true}`)
+  expect first.is_visible("I can't find it") and second.is_visible("I can't find it")
+  expect first.stored(:tab, "journey") != second.stored(:tab, "journey")
 }

@@ -43,3 +43,10 @@ pub fn Tile.within(self, bounds: Bounds) -> Tile {
 pub fn point_of(x: Int, y: Int, offset: Vec2 = vec2(0, 0)) -> Vec2 {
   (vec2(F32(x) + 0.5, F32(y) + 0.5) + offset) * (1 / pixels_per_unit)
 }
+
+// Cuts the tile into upright strips, which can be painted side by side.
+pub fn Tile.strips(self, count: Size) -> List<Tile> {
+  List.filled_by(count, i => {
+    Tile { ..self, left: @left + @width() * i / count, right: @left + @width() * (i + 1) / count }
+  })
+}

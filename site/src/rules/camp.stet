@@ -16,7 +16,7 @@ pub data Camp { sun: Sun, terrain: Terrain, figures: List<Figure> }
 
 // Returns none if the ground that it chose has no room for so many figures.
 pub fn Camp.pitch(edit rng: Rng, count: Size) -> Camp? {
-  sun = Sun { bearing: either_sign(edit rng) * rng.between(120, 320), reach: rng.between(450, 510) }
+  sun = Sun { bearing: either_sign(edit rng) * rng.between(40, 240), reach: rng.between(450, 510) }
   var camp = Camp { sun, terrain: Terrain.rolling(edit rng, sun), figures: [] }
   var plots = List<Plot>()
   kinds = rng.sample(Kind.all, Kind.all.size)

@@ -11,8 +11,8 @@ import ./plot { least_sunlight }
 const spacing = 3
 
 // The area of the picture, in square units, that looks different when one figure casts `told` in
-// place of its honest shadow. Ground doesn't count if it's outside the picture, behind a hill or a
-// figure, dimly lit, or in another shadow.
+// place of its honest shadow. Ground doesn't count if it's outside the picture, behind a hill, a
+// figure or a label, dimly lit, or in another shadow.
 pub fn visible_change(camp: Camp, liar: Size, told: Caster) -> Int {
   honest = camp.honest_casters()
   shadows = honest.map(caster => Shadow(caster))
@@ -46,7 +46,7 @@ fn is_shaded_by_another(shadows: [Shadow], liar: Size, spot: Spot) -> Bool {
 }
 
 fn is_covered(bodies: [Body], point: Vec2) -> Bool {
-  bodies.any(body => body.surface(point) is not none)
+  bodies.any(body => body.label().has(point) or body.surface(point) is not none)
 }
 
 // The range of sampling cells between two coordinates, leaving out any beyond the picture's edges.

@@ -14,21 +14,37 @@ const meters_between_shadows: F32 = 5
 // On ground that gets less sunlight than this, a shadow is too faint to rely on.
 pub const least_sunlight: F32 = 0.55
 
-pub type Plot { body: Bounds, spine: List<Spot>, tip: Spot }
+// A shadow that's seen almost edge on is only a hair, with no outline to judge.
+const least_breadth: F32 = 1.5
+const least_mean_breadth: F32 = 4.5
+
+// `breadths` says how wide a meter of the shadow is drawn, at each step along its spine.
+pub type Plot { body: Bounds, spine: List<Spot>, tip: Spot, breadths: List<F32> }
 
 pub fn Plot.new(caster: Caster, terrain: Terrain) -> Plot {
+  (body, spine) = (Body(caster.figure), caster.spine(terrain))
   Plot {
-    body: Body(caster.figure).bounds().grown(8),
-    spine: caster.spine(terrain),
+    body: body.bounds().grown(8).joined(body.label()),
+    breadths: List.filled_by(spine.size - 1, i => breadth(terrain, spine[i], spine[i + 1])),
+    spine,
     tip: caster.tip(terrain),
   }
 }
 
-// Whether the figure and both ends of its shadow can be made out.
+// It's negative where the ground faces away from the eye.
+fn breadth(terrain: Terrain, from: Spot, to: Spot) -> F32 {
+  across = (from.point - to.point).xy().normalize_or_zero().perpendicular()
+  beside = terrain.spot(from.point.xy() + across)
+  (drawn_at(to) - drawn_at(from)).normalize_or_zero().cross(drawn_at(beside) - drawn_at(from))
+}
+
+// Whether the figure and its shadow can be made out, from foot to tip.
 pub fn Plot.is_legible(self, terrain: Terrain, sun: Sun) -> Bool {
   stage.has(@body.low)
     and stage.has(@body.high)
     and @spine.all(spot => stage.has(drawn_at(spot)))
+    and @breadths.all(width => width >= least_breadth)
+    and @breadths.sum() >= least_mean_breadth * F32(@breadths.size)
     and @tip.sunlight(sun.direction()) >= least_sunlight
     and is_in_sight(terrain, @spine[0])
     and is_in_sight(terrain, @tip)

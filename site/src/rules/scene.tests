@@ -33,3 +33,8 @@ test "every honest line meets the sun, and a false direction's or length's misse
     expect if i == scene.liar and lie.fault != :outline { gap > 22 } else { gap < 1 }
   }
 }
+
+test "a false shadow that's seen edge on is refused, though the true one would be plain" {
+  expect is_accepted(30, 90, Lie { fault: :direction, amount: 10 })
+  expect not is_accepted(30, 90, Lie { fault: :direction, amount: -34 })
+}

@@ -1,5 +1,5 @@
 // A figure as it's seen from one place, which is either the eye or the sun.
-import shading { Vec2, Vec3 }
+import shading { Vec2, Vec3, vec2 }
 import ./bounds { Bounds }
 import ./camera
 import ./figure { Figure }
@@ -43,6 +43,12 @@ pub type Body { seen: Silhouette }
 pub fn Body.new(figure: Figure) -> Body { Body { seen: Silhouette(figure, camera.project) } }
 
 pub fn Body.bounds(self) -> Bounds { @seen.bounds }
+
+// The room above the figure in which the page shows its number.
+pub fn Body.label(self) -> Bounds {
+  Bounds { low, high } = @bounds()
+  Bounds.around([vec2((low.x + high.x) / 2, low.y - 22)]).grown(18)
+}
 
 // The surface at a point of the picture. Its distance is its depth in meters.
 pub fn Body.surface(self, point: Vec2) -> Surface? {

@@ -1,0 +1,35 @@
+// The journey that's under way. It outlasts a reload, and each tab has its own.
+import storage
+import ../rules/journey { Journey }
+import ../rules/scene { Scene }
+import ../rules/verdict { Verdict }
+
+live saved = storage.slot("journey", Journey(0), area: :tab)
+
+pub live current = @saved.value
+
+// The figure that the player has picked out, but not yet accused.
+pub var suspect: Size? = none
+
+task begin {
+  if @saved.found is none { set_out() }
+}
+
+pub fn set_out() {
+  @suspect = none
+  @saved.set(Journey(Random.below(1 << 32)))
+}
+
+pub fn choose(figure: Size?) {
+  if @current.phase() == :hunting { @suspect = figure }
+}
+
+// With nobody accused, the player has given up.
+pub fn judge(scene: Scene, accused: Size?) {
+  kind = scene.camp.figures[scene.liar].kind
+  verdict = Verdict { lie: scene.lie, kind, liar: scene.liar, accused }
+  @saved.change(it => it.judge(verdict))
+  @suspect = none
+}
+
+pub fn travel_on() { @saved.change(it => it.travel_on()) }

@@ -1,0 +1,61 @@
+// Finds and paints scenes in workers. The next camp is painted while the last is being reviewed.
+import browser
+import worker
+import ../paint/land { Land }
+import ../paint/picture { Picture, paint }
+import ../paint/tile { pixels_across, pixels_down, whole_canvas }
+import ../rules/plan { Plan }
+import ../rules/scene { Scene }
+import ./session
+
+const strip_count = 8
+
+pub data Painting { plan: Plan, scene: Scene, image: OffscreenCanvas }
+
+var paintings: List<Painting> = []
+pub var is_stuck = false
+
+// This is none until the camp that's in view has been painted.
+pub live painting = @paintings.first_where(it => it.plan == session.current.plan())
+
+live wanted: Plan? = if @painting is none {
+  session.current.plan()
+} else {
+  session.current.next_plan()
+}
+
+task paint_wanted {
+  restart on @wanted
+
+  plan = @wanted else return
+  while not @paintings.any(it => it.plan == plan) {
+    if await painting_of(plan) is some(finished) {
+      @paintings.retain(it => it.plan == session.current.plan())
+      @paintings.push(finished)
+      @is_stuck = false
+    } else {
+      @is_stuck = true
+      await sleep(3s)
+    }
+  }
+}
+
+// Returns none if a worker couldn't be loaded.
+fn painting_of(plan: Plan) -> Painting? {
+  scene = try try await worker.run(() => plan.scene())
+  picture = Picture { camp: scene.camp, casters: scene.casters(), land: land_of(plan) }
+  image = OffscreenCanvas(pixels_across, pixels_down)
+  pen = try image.get_context("2d")
+  strips = await all_of(whole_canvas.strips(strip_count), strip => {
+    await worker.run(() => paint(picture, strip))
+  })
+
+  for strip in strips {
+    patch = try strip
+    pen.put_image_data(ImageData(patch.pixels, patch.tile.width()), patch.tile.left, patch.tile.top)
+  }
+
+  Painting { plan, scene, image }
+}
+
+fn land_of(plan: Plan) -> Land { Land.all[plan.stop % Land.all.size] }

@@ -1,0 +1,7 @@
+.panel, .turn { display: grid; gap: 0.7rem; align-content: start; }
+h2, h3, p { margin: 0; }
+h2 { font-size: 1.7rem; font-weight: 400; }
+h3 { font-size: 1.25rem; font-style: italic; font-weight: 400; color: var(--gold); }
+h3.escaped { color: var(--alarm); }
+strong { color: var(--gold); font-weight: 600; }
+button { min-height: 2.6rem; }

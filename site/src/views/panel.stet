@@ -1,0 +1,54 @@
+// What the player can do now, and what came of it.
+import ../rules/journey { camp_count }
+import ../rules/scene { Scene }
+import ../rules/verdict { Verdict }
+import ../state/session
+import ../state/studio
+import ./words
+
+pub view Panel() {
+  <section class="panel">
+    <hgroup>
+      <p class="eyebrow">"Camp {session.current.stop() + 1} of {camp_count}"</p>
+      <h2>{words.camp_names[session.current.stop()]}</h2>
+    </hgroup>
+    <div class="turn" aria-live="polite">
+      if studio.painting is some(painting) {
+        match session.current.verdict() {
+          some(verdict) => <Review verdict={verdict}/>
+          none => <Hunt scene={painting.scene}/>
+        }
+      }
+    </div>
+  </section>
+}
+
+view Hunt(scene: Scene) {
+  <p>
+    "One of these {scene.camp.figures.size} shadows has the wrong "
+    <strong>"direction"</strong> ", " <strong>"length"</strong> " or " <strong>"outline"</strong>
+    ". The rest are only bent by the hills."
+  </p>
+  <button
+    class="primary"
+    disabled={session.suspect is none}
+    on.click={session.judge(scene, session.suspect)}
+  >
+    match session.suspect {
+      some(suspect) => "Accuse the {scene.camp.figures[suspect].kind.label}"
+      none => "Pick a shadow in the picture"
+    }
+  </button>
+  <button class="ghost" on.click={session.judge(scene, none)}>"I can't find it"</button>
+}
+
+view Review(verdict: Verdict) {
+  <h3 class.escaped={not verdict.is_caught()}>{words.outcome(verdict)}</h3>
+  <p class="finding">
+    if verdict.accused is some(accused) and not verdict.is_caught() {
+      "Number {accused + 1} was honest. "
+    }
+    "The liar was number {verdict.liar + 1}. {words.what_was_wrong(verdict)}"
+  </p>
+  <button class="primary" autofocus on.click={session.travel_on()}>"Travel on"</button>
+}

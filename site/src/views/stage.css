@@ -1,0 +1,56 @@
+.stage {
+  container-type: inline-size;
+  aspect-ratio: 16 / 10;
+  border-radius: var(--radius);
+  margin-bottom: 2.6rem;
+  background: linear-gradient(#241d4e, #8a5570 31%, #a96c62 34%, #4a2f4c);
+  box-shadow: 0 1.5rem 5rem -1.5rem #e8905a40;
+}
+
+/* The zoom buttons go below the picture, where they can't cover a shadow. */
+.stage :global(.zoomable-buttons) { inset: calc(100% + 0.5rem) 0 auto auto; }
+.stage :global(.zoomable-frame) { border-radius: var(--radius); }
+
+.traveling {
+  display: grid;
+  place-items: center;
+  height: 100%;
+  margin: 0;
+  font: italic 1.3rem var(--font-heading);
+  animation: appear 0.9s infinite alternate-reverse ease-in-out;
+}
+
+.camp { position: relative; width: 100cqw; animation: appear 0.7s; }
+canvas { display: block; width: 100%; height: auto; }
+
+.marker {
+  position: absolute;
+  min-width: 0;
+  min-height: 0;
+  padding: 0;
+  border: 2px solid transparent;
+  border-radius: 10px;
+  background: none;
+  opacity: 1;
+  cursor: pointer;
+}
+
+.marker span {
+  position: absolute;
+  bottom: calc(100% + 0.4cqw);
+  left: 50%;
+  translate: -50%;
+  width: 1.6em;
+  border-radius: 50%;
+  font: 600 1.2cqw / 1.6 var(--font-sans);
+  text-align: center;
+  color: var(--cream);
+  background: #2a1c4070;
+}
+
+.marker:disabled { pointer-events: none; }
+.marker:hover { border-color: #fff3dc80; }
+.marker[aria-pressed="true"] { border-color: var(--cream); }
+.marker[aria-pressed="true"] span { color: var(--night); background: var(--cream); }
+
+@keyframes appear { from { opacity: 0.3; } }

@@ -1,0 +1,67 @@
+// The picture of the camp, and all that's laid over it.
+import browser
+import extra/zoomable { Zoomable }
+import ../paint/tile { pixels_across, pixels_down }
+import ../state/session
+import ../state/studio { Painting }
+import ../world/camera
+import ../world/figure { Figure }
+import ../world/silhouette { Body }
+import ./words
+
+pub view Stage() {
+  <div class="stage">
+    if studio.painting is some(painting) {
+      <Zoomable key={painting.plan} label="The camp" most={4.0}>
+        <Camp painting={painting}/>
+      </Zoomable>
+    } else {
+      <p class="traveling" role="status">
+        if studio.is_stuck {
+          "The camp couldn't be painted. Trying again…"
+        } else {
+          "On the way to {words.camp_names[session.current.stop()]}…"
+        }
+      </p>
+    }
+  </div>
+}
+
+view Camp(painting: Painting) {
+  <div class="camp">
+    <canvas
+      width={pixels_across}
+      height={pixels_down}
+      role="img"
+      aria-label="A caravan camp on rolling ground, with long shadows under a low sun"
+      on.mount={show(element, painting)}
+    ></canvas>
+    for i, figure in painting.scene.camp.figures key i {
+      <Marker index={i} figure={figure}/>
+    }
+  </div>
+}
+
+fn show(canvas: HTMLCanvasElement, painting: Painting) {
+  pen = canvas.get_context("2d") else return
+  pen.draw_image(painting.image, 0, 0)
+}
+
+// A button lies over each figure, for the pointer and the keyboard alike.
+view Marker(index: Size, figure: Figure) {
+  live bounds = Body(figure).bounds().grown(4)
+
+  <button
+    class="plain marker"
+    aria-label="{index + 1}: {figure.kind.label}"
+    aria-pressed={session.suspect == index}
+    disabled={session.current.phase() != :hunting}
+    style.left="{@bounds.low.x * 100 / camera.width}%"
+    style.top="{@bounds.low.y * 100 / camera.height}%"
+    style.width="{(@bounds.high.x - @bounds.low.x) * 100 / camera.width}%"
+    style.height="{(@bounds.high.y - @bounds.low.y) * 100 / camera.height}%"
+    on.click={session.choose(index)}
+  >
+    <span>{index + 1}</span>
+  </button>
+}
