@@ -1,5 +1,8 @@
 // Steps that the page's tests share.
+import shading { Vec2 }
 import test_tabs { BrowserTab, css, open_blank_tab, wait }
+import ./rules/plan { Plan }
+import ./rules/scene { Scene }
 
 // In this journey the first liar is number 1, a strider, whose shadow is turned by 34°. The second
 // is number 3, a sail wagon, whose shadow is too long.
@@ -21,5 +24,21 @@ pub fn accuse(tab: BrowserTab, number: Int) {
 
 pub fn travel_on(tab: BrowserTab) {
   tab.click("Travel on")
+  wait(1s)
+}
+
+pub fn first_scene() -> Scene { Plan(1, 0, 0).scene() else panic("no scene was found") }
+
+// Where a point of the picture is on the screen, from the canvas's corner.
+pub fn on_canvas(tab: BrowserTab, point: Vec2) -> (F64, F64) {
+  scale = tab.bounding_box(css("canvas")).width / 1600
+  (F64(point.x) * scale, F64(point.y) * scale)
+}
+
+pub fn click_at(tab: BrowserTab, point: Vec2) {
+  (x, y) = on_canvas(tab, point)
+  tab.point_at(css("canvas"), x, y)
+  tab.pointer_down()
+  tab.pointer_up()
   wait(1s)
 }

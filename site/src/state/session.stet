@@ -20,7 +20,7 @@ pub fn set_out() {
   @saved.set(Journey(Random.below(1 << 32)))
 }
 
-pub fn choose(figure: Size?) {
+pub fn choose(figure: Size) {
   if @current.phase() == :hunting { @suspect = figure }
 }
 

@@ -1,7 +1,10 @@
 // The picture of the camp, and all that's laid over it.
 import browser
+import shading { vec2 }
 import extra/zoomable { Zoomable }
 import ../paint/tile { pixels_across, pixels_down }
+import ../rules/picking { shadow_at }
+import ../rules/scene { Scene }
 import ../state/session
 import ../state/studio { Painting }
 import ../world/camera
@@ -34,6 +37,7 @@ view Camp(painting: Painting) {
       height={pixels_down}
       role="img"
       aria-label="A caravan camp on rolling ground, with long shadows under a low sun"
+      on.click={pick_shadow(painting.scene, event)}
       on.mount={show(element, painting)}
     ></canvas>
     for i, figure in painting.scene.camp.figures key i {
@@ -45,6 +49,14 @@ view Camp(painting: Painting) {
 fn show(canvas: HTMLCanvasElement, painting: Painting) {
   pen = canvas.get_context("2d") else return
   pen.draw_image(painting.image, 0, 0)
+}
+
+fn pick_shadow(scene: Scene, event: PointerEvent) {
+  point =
+    vec2(F32(event.x / event.width) * camera.width, F32(event.y / event.height) * camera.height)
+  if shadow_at(scene.camp.terrain, scene.casters(), point) is some(figure) {
+    session.choose(figure)
+  }
 }
 
 // A button lies over each figure, for the pointer and the keyboard alike.
