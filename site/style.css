@@ -6,7 +6,7 @@
   --night: #17122b;
   --cream: #fff3dc;
   --gold: #ffcd7d;
-  --alarm: #ff8098;
+  --lie: #6ff0ff;
   --background: var(--night);
   --primary: var(--gold);
   --primary-foreground: var(--night);

@@ -50,5 +50,12 @@ view Review(verdict: Verdict) {
     }
     "The liar was number {verdict.liar + 1}. {words.what_was_wrong(verdict)}"
   </p>
+  <p class="muted">
+    if verdict.lie.fault == :outline {
+      "Its tip was in the right place, so even its blue line meets the sun. Only the shape lied."
+    } else {
+      "Each line runs from a shadow's tip through the top of its object. Only the blue one misses the sun."
+    }
+  </p>
   <button class="primary" autofocus on.click={session.travel_on()}>"Travel on"</button>
 }

@@ -1,7 +1,7 @@
 // The picture of the camp, and all that's laid over it.
 import browser
 import shading { vec2 }
-import extra/zoomable { Zoomable }
+import extra/zoomable { Zoom, Zoomable }
 import ../paint/tile { pixels_across, pixels_down }
 import ../rules/picking { shadow_at }
 import ../rules/scene { Scene }
@@ -10,12 +10,22 @@ import ../state/studio { Painting }
 import ../world/camera
 import ../world/figure { Figure }
 import ../world/silhouette { Body }
+import ./lines { Lines }
 import ./words
 
 pub view Stage() {
+  var zoom = Zoom.new()
+
+  // The construction lines run to the sun, so a verdict needs the whole picture.
+  task zoom_out {
+    restart on session.current.phase()
+
+    @zoom = Zoom.new()
+  }
+
   <div class="stage">
     if studio.painting is some(painting) {
-      <Zoomable key={painting.plan} label="The camp" most={4.0}>
+      <Zoomable key={painting.plan} label="The camp" most={4.0} zoom={edit @zoom}>
         <Camp painting={painting}/>
       </Zoomable>
     } else {
@@ -40,6 +50,7 @@ view Camp(painting: Painting) {
       on.click={pick_shadow(painting.scene, event)}
       on.mount={show(element, painting)}
     ></canvas>
+    <Lines scene={painting.scene}/>
     for i, figure in painting.scene.camp.figures key i {
       <Marker index={i} figure={figure}/>
     }

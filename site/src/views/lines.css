@@ -1,0 +1,23 @@
+svg {
+  position: absolute;
+  inset: 0;
+  width: 100%;
+  height: 100%;
+  pointer-events: none;
+  color: var(--cream);
+}
+
+line, circle { fill: none; stroke: currentColor; stroke-width: 2; }
+.false { color: var(--lie); }
+.false .ray, .false .onward, .false .end { stroke-width: 4; }
+
+.tip { fill: currentColor; }
+.base { stroke-dasharray: 2 7; opacity: 0.8; }
+.ray, .onward { stroke-dasharray: 1; }
+.ray { animation: draw 0.45s ease-in both; }
+.onward { opacity: 0.6; animation: draw 0.7s 0.45s ease-out both; }
+.false .onward { opacity: 1; }
+.end { animation: arrive 0.3s 1.05s both; }
+
+@keyframes draw { from { stroke-dashoffset: 1; } }
+@keyframes arrive { from { opacity: 0; } }

@@ -1,0 +1,32 @@
+// The construction lines. They're SVG, so that they stay sharp over a zoomed canvas.
+import shading { Vec2 }
+import ../rules/construction { Construction }
+import ../rules/scene { Scene }
+import ../state/session
+import ../world/camera
+
+pub view Lines(scene: Scene) {
+  live constructions = scene.casters().map(caster => Construction(scene.camp, caster))
+
+  <svg viewBox="0 0 {camera.width} {camera.height}" aria-hidden="true">
+    for i, line in @constructions key i {
+      if session.current.phase() != :hunting {
+        <Proof line={line} is_false={i == scene.liar}/>
+      }
+    }
+  </svg>
+}
+
+view Proof(line: Construction, is_false: Bool) {
+  <g class="proof" class.false={is_false}>
+    <Segment class="base" from={line.foot} to={line.tip}/>
+    <Segment class="ray" pathLength="1" from={line.tip} to={line.peak}/>
+    <Segment class="onward" pathLength="1" from={line.peak} to={line.end()}/>
+    <circle class="tip" cx={line.tip.x} cy={line.tip.y} r="5"/>
+    <circle class="end" cx={line.end().x} cy={line.end().y} r={camera.sun_radius}/>
+  </g>
+}
+
+view Segment(from: Vec2, to: Vec2, ...line) {
+  <line x1={from.x} y1={from.y} x2={to.x} y2={to.y} .../>
+}

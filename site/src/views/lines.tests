@@ -1,0 +1,36 @@
+import shading { vec2 }
+import test_tabs { BrowserTab, css }
+import ../playing { accuse, fresh_journey, on_canvas, resume }
+
+with test_tabs
+
+// `end` is 1 for a line's start, and 2 for its finish.
+fn end_of(tab: BrowserTab, selector: Str, end: Int) -> Vec2 {
+  [x, y] = ["x", "y"].map(axis => {
+    F32(tab.attribute(css(selector), "{axis}{end}")?.to_float() else panic("no such line"))
+  }) else panic("a point has two coordinates")
+
+  vec2(x, y)
+}
+
+fn brightness(tab: BrowserTab, point: Vec2) -> Int {
+  (x, y) = on_canvas(tab, point)
+  color = tab.color_at(css("canvas"), x, y)
+  color.r + color.g + color.b
+}
+
+test "each line starts at a painted shadow's tip, and all but the liar's end on the painted sun" {
+  set_time_limit(120s)
+  tab = resume(fresh_journey)
+  expect tab.count(css(".proof")) == 0
+  accuse(tab, 2)
+  expect tab.count(css(".proof")) == 6 and tab.count(css(".proof.false")) == 1
+  expect tab.count(css(".proof.false:nth-of-type(1)")) == 1
+  for number in 1..=6 {
+    group = ".proof:nth-of-type({number})"
+    (tip, peak) = (end_of(tab, "{group} .ray", 1), end_of(tab, "{group} .ray", 2))
+    inward = (peak - tip).normalize_or_zero() * 4
+    expect brightness(tab, tip + inward) < brightness(tab, tip - inward * 2) - 30
+    expect (brightness(tab, end_of(tab, "{group} .onward", 2)) > 730) == (number != 1)
+  }
+}
