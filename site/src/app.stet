@@ -2,7 +2,7 @@ import site
 import ./views/panel { Panel }
 import ./views/stage { Stage }
 
-const config = site.Config { base: "./", wasm: ["site/src/paint/picture"] }
+const config = site.Config { base: "./", wasm: ["site/src/rules/camp", "site/src/paint/picture"] }
 
 view Page() {
   <div class="dark game">

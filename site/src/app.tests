@@ -9,8 +9,10 @@ test "a catch is explained, and makes the next lie subtler" {
   expect tab.count(css(".marker")) == 6 and tab.has_text(css(".turn"), "One of these 6 shadows")
   expect tab.is_disabled("Pick a shadow in the picture")
   accuse(tab, 1)
-  expect tab.texts(css(".turn h3, .finding"))
-    == ["Caught", "The liar was number 1. The strider's shadow was turned 34° from the sun's line."]
+  expect tab.texts(css(".turn h3, .finding")) == [
+    "Caught",
+    "The liar was number 1. The house wagon's shadow was turned 34° from the sun's line.",
+  ]
   travel_on(tab)
   expect tab.is_visible("The White Pan") and tab.is_disabled("Pick a shadow in the picture")
   accuse(tab, 5)
@@ -22,11 +24,11 @@ test "a catch is explained, and makes the next lie subtler" {
 test "giving up is an escape, and a reload gives no second guess" {
   set_time_limit(120s)
   tab = resume(fresh_journey)
-  tab.click("1: strider")
+  tab.click("1: house wagon")
   tab.click("I can't find it")
   tab.reload()
   wait(1s)
-  expect tab.texts(css(".turn h3")) == ["Escaped"] and tab.is_disabled("1: strider")
+  expect tab.texts(css(".turn h3")) == ["Escaped"] and tab.is_disabled("1: house wagon")
 }
 
 test "each visitor gets a journey of their own, as does one whose saved journey is broken" {

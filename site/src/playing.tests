@@ -4,8 +4,8 @@ import test_tabs { BrowserTab, css, open_blank_tab, wait }
 import ./rules/plan { Plan }
 import ./rules/scene { Scene }
 
-// In this journey the first liar is number 1, a strider, whose shadow is turned by 34°. The second
-// is number 3, a sail wagon, whose shadow is too long.
+// In this journey the first liar is number 1, a house wagon, whose shadow is turned by 34°. The
+// second is number 3, a sail wagon, whose shadow is too long.
 pub const fresh_journey = `{"seed": 1}`
 
 pub fn resume(saved: Str) -> BrowserTab {

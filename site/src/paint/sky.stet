@@ -42,7 +42,7 @@ fn open_sky(light: Light, point: Vec2) -> Rgb {
   air = light.land.zenith.mix(light.haze(point.x), lowness * lowness)
   glow = rgb(0.9, 0.3, 0.1) * exp(-distance / 190) + rgb(0.7, 0.55, 0.25) * exp(-distance / 48)
   night = smoothstep(260, 800, distance) * (1 - lowness)
-  clear = air + glow + moonlight(light, point) + rgb(1, 0.9, 1) * (starlight(point) * night)
+  clear = air + glow + (moonlight(light, point) else (rgb(1, 0.9, 1) * (starlight(point) * night)))
   clouded =
     clear.mix(light.haze(point.x) * 0.8 + glow, cloud(point + light.sun_position * 9) * lowness)
   clouded.mix(rgb(1, 0.97, 0.85), saturate(sun_radius - distance))
@@ -62,10 +62,10 @@ fn starlight(point: Vec2) -> F32 {
 }
 
 // The moon hangs across the sky from the sun, with its crescent toward it.
-fn moonlight(light: Light, point: Vec2) -> Rgb {
+fn moonlight(light: Light, point: Vec2) -> Rgb? {
   side: F32 = if light.sun_position.x > camera.width / 2 { 1 } else { -1 }
-  offset = (point - vec2(light.sun_position.x - side * 800, 105)) / moon_radius
-  if offset.length() >= 1 { return rgb(0, 0, 0) }
+  offset = (point - vec2(light.sun_position.x - side * 700, 105)) / moon_radius
+  if offset.length() >= 1 { return none }
   normal = Vec3.of(offset, sqrt(1 - offset.length_squared()))
   crescent = smoothstep(0, 0.55, normal.dot(vec3(side * 0.85, -0.05, -0.5)))
   bands = 0.6 + 0.5 * noise(vec2(offset.x * 1.5, offset.y * 7 + offset.x * 2))

@@ -14,8 +14,10 @@ const tries_for_each_figure = 250
 // The figures are in order from the left of the picture to the right.
 pub data Camp { sun: Sun, terrain: Terrain, figures: List<Figure> }
 
-// Returns none if the ground that it chose has no room for so many figures.
-pub fn Camp.pitch(edit rng: Rng, count: Size) -> Camp? {
+// Returns none if the ground that it chose has no room for so many figures. The search is heavy, so
+// it runs as Wasm.
+export fn pitch(seed: u64, count: Size) -> Camp? {
+  var rng = random.new(seed)
   sun = Sun { bearing: either_sign(edit rng) * rng.between(40, 240), reach: rng.between(450, 510) }
   var camp = Camp { sun, terrain: Terrain.rolling(edit rng, sun), figures: [] }
   var plots = List<Plot>()
@@ -48,10 +50,10 @@ fn Camp.find_place(self, edit rng: Rng, kind: Kind, taken: [Plot]) -> (Figure, P
 
 // A figure stands roughly side on to both the sun and the eye, so its shadow resembles it.
 fn Camp.propose_figure(self, edit rng: Rng, kind: Kind) -> Figure {
-  sight = camera.sight_through(vec2(between(edit rng, 100, 1500), between(edit rng, 505, 730)))
+  sight = camera.sight_through(vec2(between(edit rng, 100, 1500), between(edit rng, 535, 760)))
   foot = @terrain.spot(sight.xy() * (camera.eye.z / -sight.z))
   away = (foot.point.xy().normalize_or_zero() + @sun.heading() + vec2(0, 1)).normalize_or_zero()
   side_on = away.perpendicular() * F32(either_sign(edit rng))
   facing = side_on.rotate(direction(between(edit rng, -0.25, 0.25)))
-  Figure { kind, foot, facing, scale: between(edit rng, 0.85, 1.1) }
+  Figure { kind, foot, facing, scale: between(edit rng, 0.82, 1.05) }
 }

@@ -4,7 +4,7 @@ import ../world/shadow { Shadow }
 fn pitched(seed: Int, count: Size) -> Camp {
   var rng = random.new(seed)
   for _ in 0..50 {
-    if Camp.pitch(edit rng, count) is some(camp) { return camp }
+    if pitch(rng.next(), count) is some(camp) { return camp }
   }
 
   panic("no camp had room")
@@ -27,7 +27,4 @@ test "no figure stands in another's shadow" {
   }
 }
 
-test "a camp that can't fit is refused" {
-  var rng = random.new(1)
-  expect Camp.pitch(edit rng, 200) is none
-}
+test "a camp that can't fit is refused" { expect pitch(1, 200) is none }

@@ -1,9 +1,12 @@
 // A construction line starts at a shadow's tip and passes through the top of its figure. That's
 // the path of a ray of light, so however the ground rolls, an honest line goes on to the sun.
-import shading { Vec2, abs }
+import shading { Vec2, abs, vec2 }
+import ../world/bounds { Bounds }
 import ../world/camera
 import ../world/shadow { Caster }
 import ./camp { Camp }
+
+const edge_margin: F32 = 36
 
 // These are points of the picture.
 pub data Construction { foot: Vec2, peak: Vec2, tip: Vec2, sun: Vec2 }
@@ -17,8 +20,13 @@ pub fn Construction.new(camp: Camp, caster: Caster) -> Construction {
   }
 }
 
-// Where the line has got to, once it has gone as far as the sun.
-pub fn Construction.end(self) -> Vec2 { @tip + @heading() * (@sun - @tip).length() }
+// Where the line has got to, once it has gone as far as the sun or come to the picture's edge.
+pub fn Construction.end(self) -> Vec2 {
+  inside = Bounds { low: vec2(0, 0), high: vec2(camera.width, camera.height) }.grown(-edge_margin)
+  var length = (@sun - @tip).length()
+  while length > 0 and not inside.has(@tip + @heading() * length) { length -= 1 }
+  @tip + @heading() * length
+}
 
 // How far the line passes from the middle of the sun.
 pub fn Construction.miss(self) -> F32 { abs(@heading().cross(@sun - @tip)) }

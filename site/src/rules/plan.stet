@@ -7,21 +7,24 @@ import ./scene { Scene }
 pub const hardest_level = 8
 pub type Level = Int where 0 <= it <= hardest_level
 
+// A bold lie needs room, and a subtle one is harder to find in a crowd.
+const figure_counts: [Size] = [6, 6, 7, 7, 7, 8, 8, 8, 9]
+
 // `stop` counts a journey's camps from 0.
-pub data Plan { seed: Int, stop: Size, lie: Lie }
+pub data Plan { seed: Int, stop: Size, figure_count: Size, lie: Lie }
 
 pub fn Plan.new(seed: Int, stop: Size, level: Level) -> Plan {
   var rng = random.stream(seed, 3 * stop)
   fault = fault_at(seed, stop)
-  Plan { seed, stop, lie: Lie { fault, amount: either_sign(edit rng) * lie_size(fault, level) } }
+  lie = Lie { fault, amount: either_sign(edit rng) * lie_size(fault, level) }
+  Plan { seed, stop, figure_count: figure_counts[level], lie }
 }
 
 pub fn Plan.scene(self) -> Scene? {
   claim if result is some(scene) { scene.lie == @lie }
 
   var rng = random.stream(@seed, 3 * @stop + 1)
-  figure_count = 6 + @stop / 3
-  Scene.generate(edit rng, figure_count, @lie)
+  Scene.generate(edit rng, @figure_count, @lie)
 }
 
 fn lie_size(fault: Fault, level: Level) -> Int {

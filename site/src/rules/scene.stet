@@ -2,7 +2,7 @@
 import random { Rng }
 import ../world/camera
 import ../world/shadow { Caster }
-import ./camp { Camp }
+import ./camp { Camp, pitch }
 import ./construction { Construction }
 import ./evidence { visible_change }
 import ./lie { Lie }
@@ -32,7 +32,7 @@ pub fn Scene.generate(edit rng: Rng, figure_count: Size, lie: Lie) -> Scene? {
   claim if result is some(scene) { scene.lie == lie }
 
   for _ in 0..most_camps_tried {
-    camp = Camp.pitch(edit rng, figure_count) else continue
+    camp = pitch(rng.next(), figure_count) else continue
     for liar in rng.sample(List<Size>.filled_by(figure_count, i => i), figure_count) {
       if Scene.accept(camp, liar, lie) is some(scene) { return scene }
     }

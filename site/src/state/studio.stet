@@ -1,7 +1,9 @@
 // Finds and paints scenes in workers. The next camp is painted while the last is being reviewed.
 import browser
+import shading { Vec2 }
 import worker
 import ../paint/land { Land }
+import ../paint/mending { true_outline }
 import ../paint/picture { Picture, paint }
 import ../paint/tile { pixels_across, pixels_down, whole_canvas }
 import ../rules/plan { Plan }
@@ -10,7 +12,7 @@ import ./session
 
 const strip_count = 8
 
-pub data Painting { plan: Plan, scene: Scene, image: OffscreenCanvas }
+pub data Painting { plan: Plan, scene: Scene, image: OffscreenCanvas, outline: List<Vec2> }
 
 var paintings: List<Painting> = []
 pub var is_stuck = false
@@ -55,7 +57,8 @@ fn painting_of(plan: Plan) -> Painting? {
     pen.put_image_data(ImageData(patch.pixels, patch.tile.width()), patch.tile.left, patch.tile.top)
   }
 
-  Painting { plan, scene, image }
+  outline = try await worker.run(() => true_outline(scene))
+  Painting { plan, scene, image, outline }
 }
 
-fn land_of(plan: Plan) -> Land { Land.all[plan.stop % Land.all.size] }
+pub fn land_of(plan: Plan) -> Land { Land.all[plan.stop % Land.all.size] }

@@ -18,6 +18,7 @@ line, circle { fill: none; stroke: currentColor; stroke-width: 2; }
 .onward { opacity: 0.6; animation: draw 0.7s 0.45s ease-out both; }
 .false .onward { opacity: 1; }
 .end { animation: arrive 0.3s 1.05s both; }
+.outline { stroke: var(--lie); stroke-width: 1.3; stroke-linecap: round; animation: arrive 0.6s 1.05s both; }
 
 @keyframes draw { from { stroke-dashoffset: 1; } }
 @keyframes arrive { from { opacity: 0; } }

@@ -1,14 +1,18 @@
 // The construction lines. They're SVG, so that they stay sharp over a zoomed canvas.
 import shading { Vec2 }
+import ../paint/mending { casters_at }
 import ../rules/construction { Construction }
 import ../rules/scene { Scene }
+import ../state/replay
 import ../state/session
 import ../world/camera
 
-pub view Lines(scene: Scene) {
-  live constructions = scene.casters().map(caster => Construction(scene.camp, caster))
+pub view Lines(scene: Scene, true_outline: [Vec2]) {
+  live constructions =
+    casters_at(scene, replay.step).map(caster => Construction(scene.camp, caster))
 
   <svg viewBox="0 0 {camera.width} {camera.height}" aria-hidden="true">
+    if session.current.phase() != :hunting { <Outline points={true_outline}/> }
     for i, line in @constructions key i {
       if session.current.phase() != :hunting {
         <Proof line={line} is_false={i == scene.liar}/>
@@ -25,6 +29,12 @@ view Proof(line: Construction, is_false: Bool) {
     <circle class="tip" cx={line.tip.x} cy={line.tip.y} r="5"/>
     <circle class="end" cx={line.end().x} cy={line.end().y} r={camera.sun_radius}/>
   </g>
+}
+
+view Outline(points: [Vec2]) {
+  live dots = points.map(dot => "M{F64(dot.x).to_fixed(1)} {F64(dot.y).to_fixed(1)}h0").join("")
+
+  <path class="outline" d={@dots}/>
 }
 
 view Segment(from: Vec2, to: Vec2, ...line) {

@@ -1,6 +1,6 @@
 import shading { vec2 }
-import test_tabs { BrowserTab, css }
-import ../playing { accuse, fresh_journey, on_canvas, resume }
+import test_tabs { BrowserTab, css, wait }
+import ../playing { accuse, fresh_journey, on_canvas, resume, travel_on }
 
 with test_tabs
 
@@ -33,4 +33,38 @@ test "each line starts at a painted shadow's tip, and all but the liar's end on 
     expect brightness(tab, tip + inward) < brightness(tab, tip - inward * 2) - 30
     expect (brightness(tab, end_of(tab, "{group} .onward", 2)) > 730) == (number != 1)
   }
+}
+
+fn liars_tip(tab: BrowserTab) -> Vec2 {
+  (tip, peak) = (end_of(tab, ".false .ray", 1), end_of(tab, ".false .ray", 2))
+  tip + (peak - tip).normalize_or_zero() * 4
+}
+
+test "the truth moves the shadow and swings its line to the sun, and the lie puts both back" {
+  set_time_limit(120s)
+  tab = resume(fresh_journey)
+  accuse(tab, 1)
+  false_tip = liars_tip(tab)
+  shaded = brightness(tab, false_tip)
+  tab.click("The truth")
+  wait(10s)
+  expect brightness(tab, false_tip) > shaded + 30
+  expect brightness(tab, end_of(tab, ".false .onward", 2)) > 730
+  tab.click("The lie")
+  wait(1s)
+  expect brightness(tab, false_tip) == shaded and liars_tip(tab) == false_tip
+}
+
+test "leaving while the shadow moves by itself doesn't mend the next camp's lie" {
+  set_time_limit(120s)
+  tab = resume(fresh_journey)
+  accuse(tab, 1)
+  wait(1.2s)
+  expect tab.attribute("The truth", "aria-pressed") == "true"
+  travel_on(tab)
+  wait(10s)
+  expect tab.count(css(".proof, .outline")) == 0
+  accuse(tab, 1)
+  expect tab.count(css(".outline")) == 1
+  expect brightness(tab, end_of(tab, ".false .onward", 2)) < 730
 }

@@ -4,4 +4,6 @@ h2 { font-size: 1.7rem; font-weight: 400; }
 h3 { font-size: 1.25rem; font-style: italic; font-weight: 400; color: var(--gold); }
 h3.escaped { color: var(--lie); }
 strong { color: var(--gold); font-weight: 600; }
-button { min-height: 2.6rem; }
+.primary { min-height: 2.6rem; }
+.muted { font-size: 0.85rem; }
+.segmented { display: grid; grid-template-columns: 1fr 1fr; width: 100%; }

@@ -2,6 +2,7 @@
 import ../rules/journey { camp_count }
 import ../rules/scene { Scene }
 import ../rules/verdict { Verdict }
+import ../state/replay
 import ../state/session
 import ../state/studio
 import ./words
@@ -56,6 +57,11 @@ view Review(verdict: Verdict) {
     } else {
       "Each line runs from a shadow's tip through the top of its object. Only the blue one misses the sun."
     }
+    " The true shadow is traced in blue."
   </p>
+  <div class="segmented" role="group" aria-label="Which shadow to show">
+    <button aria-pressed={not replay.shows_truth} on.click={replay.show(false)}>"The lie"</button>
+    <button aria-pressed={replay.shows_truth} on.click={replay.show(true)}>"The truth"</button>
+  </div>
   <button class="primary" autofocus on.click={session.travel_on()}>"Travel on"</button>
 }

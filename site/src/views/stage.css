@@ -51,6 +51,7 @@ canvas { display: block; width: 100%; height: auto; }
 .marker:disabled { pointer-events: none; }
 .marker:hover { border-color: #fff3dc80; }
 .marker[aria-pressed="true"] { border-color: var(--cream); }
-.marker[aria-pressed="true"] span { color: var(--night); background: var(--cream); }
+.marker:is([aria-pressed="true"], .accused) span { color: var(--night); background: var(--cream); }
+.marker.liar span { color: var(--night); background: var(--lie); }
 
 @keyframes appear { from { opacity: 0.3; } }

@@ -5,6 +5,7 @@ import extra/zoomable { Zoom, Zoomable }
 import ../paint/tile { pixels_across, pixels_down }
 import ../rules/picking { shadow_at }
 import ../rules/scene { Scene }
+import ../state/replay
 import ../state/session
 import ../state/studio { Painting }
 import ../world/camera
@@ -42,15 +43,16 @@ pub view Stage() {
 
 view Camp(painting: Painting) {
   <div class="camp">
-    <canvas
-      width={pixels_across}
-      height={pixels_down}
-      role="img"
-      aria-label="A caravan camp on rolling ground, with long shadows under a low sun"
-      on.click={pick_shadow(painting.scene, event)}
-      on.mount={show(element, painting)}
-    ></canvas>
-    <Lines scene={painting.scene}/>
+    <div role="presentation" on.click={pick_shadow(painting.scene, event)}>
+      <canvas
+        width={pixels_across}
+        height={pixels_down}
+        role="img"
+        aria-label="A caravan camp on rolling ground, with long shadows under a low sun"
+        on.mount={await show(element, painting)}
+      ></canvas>
+    </div>
+    <Lines scene={painting.scene} true_outline={painting.outline}/>
     for i, figure in painting.scene.camp.figures key i {
       <Marker index={i} figure={figure}/>
     }
@@ -60,6 +62,17 @@ view Camp(painting: Painting) {
 fn show(canvas: HTMLCanvasElement, painting: Painting) {
   pen = canvas.get_context("2d") else return
   pen.draw_image(painting.image, 0, 0)
+  loop {
+    drawn = replay.step
+    await until replay.step != drawn
+    if replay.frame is some(patch) {
+      pen.put_image_data(
+        ImageData(patch.pixels, patch.tile.width()),
+        patch.tile.left,
+        patch.tile.top,
+      )
+    }
+  }
 }
 
 fn pick_shadow(scene: Scene, event: PointerEvent) {
@@ -77,6 +90,8 @@ view Marker(index: Size, figure: Figure) {
   <button
     class="plain marker"
     aria-label="{index + 1}: {figure.kind.label}"
+    class.liar={session.current.verdict()?.liar == index}
+    class.accused={session.current.verdict()?.accused == index}
     aria-pressed={session.suspect == index}
     disabled={session.current.phase() != :hunting}
     style.left="{@bounds.low.x * 100 / camera.width}%"

@@ -3,7 +3,7 @@ import ../playing { click_at, first_scene, fresh_journey, resume }
 
 with test_tabs
 
-test "a click on the tip of a shadow picks its figure, whether or not the view is zoomed" {
+test "a click on a shadow picks its figure, whether or not the view is zoomed" {
   set_time_limit(120s)
   (tab, scene) = (resume(fresh_journey), first_scene())
   tips = scene.casters().map(caster => camera.project(caster.tip(scene.camp.terrain).point))
@@ -14,8 +14,8 @@ test "a click on the tip of a shadow picks its figure, whether or not the view i
 
   tab.click("Zoom in")
   wait(1s)
-  central =
-    tips.find_last_where(tip => 420 < tip.x < 1180 and tip.y < 740) else panic("none is in view")
-  click_at(tab, tips[central])
+  bases = scene.casters().map(caster => camera.project(caster.spine(scene.camp.terrain)[6].point))
+  central = bases.find_last_where(at => 420 < at.x < 1180 and at.y < 740) else panic("none shows")
+  click_at(tab, bases[central])
   expect central > 0 and tab.texts(css(".marker[aria-pressed=true]")) == ["{central + 1}"]
 }
