@@ -8,6 +8,13 @@
   --gold: #ffcd7d;
   --lie: #6ff0ff;
   --background: var(--night);
+  --card: #211a3c;
+  --popover: #211a3c;
+  --muted: #2a2248;
+  --secondary: #2a2248;
+  --accent: #332a56;
+  --border: #372e58;
+  --muted-foreground: #b7acd0;
   --primary: var(--gold);
   --primary-foreground: var(--night);
   --radius: 10px;
@@ -21,7 +28,7 @@
   grid-template-columns: minmax(0, 1fr);
   align-content: center;
   gap: 0.8rem;
-  width: min(100%, max(56rem, (100dvh - 6rem) * 1.6 + 21rem));
+  width: min(100%, max(56rem, (100dvh - 7.8rem) * 1.6 + 21rem));
   min-height: 100dvh;
   margin: auto;
   padding: 0.8rem 1.25rem 1.25rem;

@@ -1,5 +1,6 @@
 import site
 import ./views/panel { Panel }
+import ./views/record { Record, Route }
 import ./views/stage { Stage }
 
 const config = site.Config { base: "./", wasm: ["site/src/rules/camp", "site/src/paint/picture"] }
@@ -8,10 +9,11 @@ view Page() {
   <div class="dark game">
     <header>
       <h1>"The Shadow That " <em>"Lies"</em></h1>
+      <Route/>
     </header>
     <main class="hunt">
       <Stage/>
-      <aside><Panel/></aside>
+      <aside><Panel/><Record/></aside>
     </main>
   </div>
 }

@@ -1,4 +1,7 @@
 // Steps that the page's tests share.
+import json
+import ./rules/lie { Amount, Fault, Lie }
+import ./rules/verdict { Verdict }
 import shading { Vec2 }
 import test_tabs { BrowserTab, css, open_blank_tab, wait }
 import ./rules/plan { Plan }
@@ -41,4 +44,13 @@ pub fn click_at(tab: BrowserTab, point: Vec2) {
   tab.pointer_down()
   tab.pointer_up()
   wait(1s)
+}
+
+// A saved verdict on an ox, which is number 1.
+pub fn past(fault: Fault, amount: Amount, accused: Size?) -> Verdict {
+  Verdict { lie: Lie { fault, amount }, kind: :ox, liar: 0, accused }
+}
+
+pub fn resume_after(verdicts: List<Verdict>) -> BrowserTab {
+  resume(`{"seed": 1, "verdicts": ` + json.encode(verdicts) + `}`)
 }

@@ -27,7 +27,7 @@ pub fn Plan.scene(self) -> Scene? {
   Scene.generate(edit rng, @figure_count, @lie)
 }
 
-fn lie_size(fault: Fault, level: Level) -> Int {
+pub fn lie_size(fault: Fault, level: Level) -> Int {
   match fault {
     :direction => [34, 28, 23, 19, 15, 12, 9, 7, 5][level]
     :length => [60, 55, 50, 45, 40, 35, 30, 25, 20][level]

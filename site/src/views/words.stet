@@ -1,4 +1,5 @@
 // How the page speaks of camps and lies.
+import ../rules/lie { Fault }
 import ../rules/verdict { Verdict }
 
 pub const camp_names: [Str] = [
@@ -19,3 +20,11 @@ pub fn what_was_wrong(verdict: Verdict) -> Text {
 pub fn outcome(verdict: Verdict) -> Str {
   if verdict.is_caught() { "Caught" } else { "Escaped" }
 }
+
+pub table title(fault: Fault) -> Str {
+  :direction => "Direction"
+  :length => "Length"
+  :outline => "Outline"
+}
+
+pub fn measure(fault: Fault, size: Int) -> Text { if fault == :direction { "{size}°" } else { "{size}%" } }
