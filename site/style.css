@@ -46,12 +46,15 @@ h1 em { color: var(--gold); }
   color: var(--muted-foreground);
 }
 
-.hunt { display: grid; grid-template-columns: minmax(0, 1fr) 17rem; gap: 1.5rem; align-items: start; }
-.hunt aside { display: grid; align-content: space-between; align-self: stretch; gap: 1.25rem; }
+main { display: grid; grid-template-columns: minmax(0, 1fr) 17rem; gap: 1.5rem; align-items: start; }
+aside { display: grid; align-content: space-between; align-self: stretch; gap: 1.25rem; }
+.ending aside { align-content: start; }
+.ending td { height: auto; padding-block: 0.45rem; }
 
 @media (max-width: 40rem), (max-aspect-ratio: 6 / 5) {
   .game { width: 100%; align-content: start; padding-inline: 0.75rem; }
-  .hunt { grid-template-columns: minmax(0, 1fr); gap: 1rem; }
+  .ending aside { order: -1; }
+  main { grid-template-columns: minmax(0, 1fr); gap: 1rem; }
 }
 
 @media (prefers-reduced-motion: reduce) {

@@ -1,7 +1,9 @@
 import site
+import ./state/session
+import ./views/logbook { Farewell, Logbook }
 import ./views/panel { Panel }
 import ./views/record { Record, Route }
-import ./views/stage { Stage }
+import ./views/stage { Stage, Vista }
 
 const config = site.Config { base: "./", wasm: ["site/src/rules/camp", "site/src/paint/picture"] }
 
@@ -11,9 +13,16 @@ view Page() {
       <h1>"The Shadow That " <em>"Lies"</em></h1>
       <Route/>
     </header>
-    <main class="hunt">
-      <Stage/>
-      <aside><Panel/><Record/></aside>
-    </main>
+    if session.current.phase() == :finished {
+      <main class="ending">
+        <div class="stack"><Vista/><Logbook verdicts={session.current.verdicts}/></div>
+        <aside><Farewell verdicts={session.current.verdicts}/><Record/></aside>
+      </main>
+    } else {
+      <main>
+        <Stage/>
+        <aside><Panel/><Record/></aside>
+      </main>
+    }
   </div>
 }

@@ -1,9 +1,9 @@
 // Steps that the page's tests share.
 import json
-import ./rules/lie { Amount, Fault, Lie }
-import ./rules/verdict { Verdict }
 import shading { Vec2 }
 import test_tabs { BrowserTab, css, open_blank_tab, wait }
+import ./rules/lie { Amount, Fault, Lie }
+import ./rules/verdict { Verdict }
 import ./rules/plan { Plan }
 import ./rules/scene { Scene }
 

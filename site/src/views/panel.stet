@@ -63,5 +63,7 @@ view Review(verdict: Verdict) {
     <button aria-pressed={not replay.shows_truth} on.click={replay.show(false)}>"The lie"</button>
     <button aria-pressed={replay.shows_truth} on.click={replay.show(true)}>"The truth"</button>
   </div>
-  <button class="primary" autofocus on.click={session.travel_on()}>"Travel on"</button>
+  <button class="primary" autofocus on.click={session.travel_on()}>
+    if session.current.next_plan() is none { "Open the logbook" } else { "Travel on" }
+  </button>
 }

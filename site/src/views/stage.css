@@ -20,6 +20,7 @@
   animation: appear 0.9s infinite alternate-reverse ease-in-out;
 }
 
+.vista { aspect-ratio: 5; overflow: hidden; border-radius: var(--radius); }
 .camp { position: relative; width: 100cqw; animation: appear 0.7s; }
 canvas { display: block; width: 100%; height: auto; }
 

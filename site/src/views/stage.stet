@@ -41,6 +41,21 @@ pub view Stage() {
   </div>
 }
 
+// The sky over the last camp.
+pub view Vista() {
+  <div class="vista" aria-hidden="true">
+    if studio.painting is some(painting) {
+      <canvas
+        width={pixels_across}
+        height={pixels_across / 5}
+        on.mount={
+          if element.get_context("2d") is some(pen) { pen.draw_image(painting.image, 0, 0) }
+        }
+      ></canvas>
+    }
+  </div>
+}
+
 view Camp(painting: Painting) {
   <div class="camp">
     <div role="presentation" on.click={pick_shadow(painting.scene, event)}>

@@ -1,5 +1,5 @@
 // How the page speaks of camps and lies.
-import ../rules/lie { Fault }
+import ../rules/lie { Fault, Lie }
 import ../rules/verdict { Verdict }
 
 pub const camp_names: [Str] = [
@@ -9,12 +9,34 @@ pub const camp_names: [Str] = [
 ]
 
 pub fn what_was_wrong(verdict: Verdict) -> Text {
-  (name, size, is_more) = (verdict.kind.label, verdict.lie.size(), verdict.lie.amount > 0)
+  (kind, error) = (verdict.kind, how_wrong(verdict.lie))
   match verdict.lie.fault {
-    :direction => "The {name}'s shadow was turned {size}° from the sun's line."
-    :length => "The {name}'s shadow was {size}% too {if is_more { "long" } else { "short" }}, as measured on level ground."
-    :outline => "In the {name}'s shadow, its {verdict.kind.feature} was {size}% too {if is_more { "large" } else { "small" }}."
+    :direction => "The {kind.label}'s shadow was {error} from the sun's line."
+    :length => "The {kind.label}'s shadow was {error}, as measured on level ground."
+    :outline => "In the {kind.label}'s shadow, its {kind.feature} was {error}."
   }
+}
+
+pub fn lie_in_brief(verdict: Verdict) -> Text {
+  error = how_wrong(verdict.lie)
+  if verdict.lie.fault == :outline { "{verdict.kind.feature} {error}" } else { error }
+}
+
+fn how_wrong(lie: Lie) -> Text {
+  match (lie.fault, lie.amount > 0) {
+    (:direction, _) => "turned {lie.size()}°"
+    (:length, true) => "{lie.size()}% too long"
+    (:length, false) => "{lie.size()}% too short"
+    (:outline, true) => "{lie.size()}% too large"
+    (:outline, false) => "{lie.size()}% too small"
+  }
+}
+
+pub table reputation(caught: Int) -> Str {
+  0..=3 => "The shadows had it their own way. Next time, follow each tip back to the sun."
+  4..=6 => "The drivers would trust you with a watch, so long as somebody shared it."
+  7..=9 => "Little gets past you. There's a seat for you on the lead wagon."
+  else  => "They say that shadows straighten themselves when they see you coming."
 }
 
 pub fn outcome(verdict: Verdict) -> Str {
@@ -23,8 +45,10 @@ pub fn outcome(verdict: Verdict) -> Str {
 
 pub table title(fault: Fault) -> Str {
   :direction => "Direction"
-  :length => "Length"
-  :outline => "Outline"
+  :length    => "Length"
+  :outline   => "Outline"
 }
 
-pub fn measure(fault: Fault, size: Int) -> Text { if fault == :direction { "{size}°" } else { "{size}%" } }
+pub fn measure(fault: Fault, size: Int) -> Text {
+  if fault == :direction { "{size}°" } else { "{size}%" }
+}

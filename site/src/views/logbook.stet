@@ -1,0 +1,56 @@
+// The end of a journey: every camp, and the lie that it held.
+import fields
+import extra/data_table
+import ../rules/journey { camp_count }
+import ../rules/verdict { Verdict }
+import ../state/session
+import ./words
+
+data Entry { number: Int, camp: Text, liar: Text, lie: Text, outcome: Text }
+Entry is fields.Fields
+
+fn entry(stop: Size, verdict: Verdict) -> Entry {
+  Entry {
+    number: stop + 1,
+    camp: words.camp_names[stop],
+    liar: verdict.kind.label,
+    lie: words.lie_in_brief(verdict),
+    outcome: words.outcome(verdict),
+  }
+}
+
+pub view Logbook(verdicts: [Verdict]) {
+  live entries = List.filled_by(verdicts.size, stop => entry(stop, verdicts[stop]))
+  live columns = [
+    data_table.column("number", "No.", cell_class: "wide-only"),
+    data_table.column("camp", "Camp", sortable: false, cell_class: "card-top"),
+    data_table.column("liar", "Liar"),
+    data_table.column("lie", "Lie", sortable: false),
+    data_table.column("outcome", "Outcome", cell_class: "card-top"),
+  ]
+  live table = data_table.table(@entries, it => "{it.number}", @columns)
+
+  <data_table.Table table={@table} label="Logbook" class="logbook">
+    view cell(row, field) {
+      <span
+        class.outcome={field == "outcome"}
+        class.escaped={not verdicts[row.number - 1].is_caught()}
+      >
+        {@table.cell_text(row, field)}
+      </span>
+    }
+  </data_table.Table>
+}
+
+pub view Farewell(verdicts: [Verdict]) {
+  live caught = verdicts.count(verdict => verdict.is_caught())
+
+  <section class="farewell">
+    <hgroup>
+      <p class="eyebrow">"Journey's end"</p>
+      <h2 tabindex="-1" autofocus>"You caught {@caught} of {camp_count}"</h2>
+    </hgroup>
+    <p>{words.reputation(@caught)}</p>
+    <button class="primary" on.click={session.set_out()}>"Set out again"</button>
+  </section>
+}
