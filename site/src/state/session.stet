@@ -33,3 +33,10 @@ pub fn judge(scene: Scene, accused: Size?) {
 }
 
 pub fn travel_on() { @saved.change(it => it.travel_on()) }
+
+pub live can_draw_sunline = @suspect is some(figure) and @current.can_draw_sunline(figure)
+
+pub fn draw_sunline() {
+  figure = @suspect else return
+  @saved.change(it => it.draw_sunline(figure))
+}

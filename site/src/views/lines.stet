@@ -16,6 +16,8 @@ pub view Lines(scene: Scene, true_outline: [Vec2]) {
     for i, line in @constructions key i {
       if session.current.phase() != :hunting {
         <Proof line={line} is_false={i == scene.liar}/>
+      } else if session.current.has_sunline(i) {
+        <Sunline sun={line.sun} peak={line.peak}/>
       }
     }
   </svg>
@@ -29,6 +31,13 @@ view Proof(line: Construction, is_false: Bool) {
     <circle class="tip" cx={line.tip.x} cy={line.tip.y} r="5"/>
     <circle class="end" cx={line.end().x} cy={line.end().y} r={camera.sun_radius}/>
   </g>
+}
+
+// It runs on to the bottom of the picture, so it says nothing of where the tip should be along it.
+view Sunline(sun: Vec2, peak: Vec2) {
+  live end = sun.mix(peak, (camera.height - sun.y) / (peak.y - sun.y))
+
+  <Segment class="ray sunline" pathLength="1" from={sun} to={@end}/>
 }
 
 view Outline(points: [Vec2]) {

@@ -68,3 +68,23 @@ test "leaving while the shadow moves by itself doesn't mend the next camp's lie"
   expect tab.count(css(".outline")) == 1
   expect brightness(tab, end_of(tab, ".false .onward", 2)) < 730
 }
+
+test "a sunline passes through an honest tip and misses the false one, and is paid for once" {
+  set_time_limit(120s)
+  tab = resume(fresh_journey)
+  expect tab.is_disabled("Test it with a sunline (5 left)")
+  for number in 1..=2 {
+    tab.click(css(".marker", text: "{number}"))
+    tab.click("Test it with a sunline ({6 - number} left)")
+  }
+
+  expect tab.is_disabled("Test it with a sunline (3 left)") and tab.count(css(".sunline")) == 2
+  sunlines =
+    [1, 2].map(number => [1, 2].map(end => end_of(tab, ".sunline:nth-of-type({number})", end)))
+  accuse(tab, 1)
+  for i, ends in sunlines {
+    tip = end_of(tab, ".proof:nth-of-type({i + 1}) .ray", 1)
+    gap = (ends[1] - ends[0]).normalize_or_zero().cross(tip - ends[0]).abs()
+    expect ends[1].y > tip.y and (if i == 0 { gap > 20 } else { gap < 1 })
+  }
+}

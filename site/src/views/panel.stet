@@ -40,6 +40,12 @@ view Hunt(scene: Scene) {
       none => "Pick a shadow in the picture"
     }
   </button>
+  <button disabled={not session.can_draw_sunline} on.click={session.draw_sunline()}>
+    "Test it with a sunline ({session.current.sunlines_left()} left)"
+  </button>
+  <p class="muted">
+    "On any slope, an honest shadow's tip lies on the line from the sun over its object's top."
+  </p>
   <button class="ghost" on.click={session.judge(scene, none)}>"I can't find it"</button>
 }
 
