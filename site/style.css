@@ -35,7 +35,7 @@
 }
 
 .game > header { display: flex; flex-wrap: wrap; align-items: center; justify-content: space-between; gap: 0.5rem 2rem; }
-h1 { margin: 0; font-size: 1.9rem; font-weight: 400; color: var(--cream); }
+h1 { margin: 0 auto 0 0; font-size: 1.9rem; font-weight: 400; color: var(--cream); }
 h2, h3 { font-family: var(--font-heading); }
 h1 em { color: var(--gold); }
 

@@ -1,5 +1,7 @@
 import site
+import ./state/commands
 import ./state/session
+import ./views/help { Help }
 import ./views/logbook { Farewell, Logbook }
 import ./views/panel { Panel }
 import ./views/record { Record, Route }
@@ -8,10 +10,11 @@ import ./views/stage { Stage, Vista }
 const config = site.Config { base: "./", wasm: ["site/src/rules/camp", "site/src/paint/picture"] }
 
 view Page() {
-  <div class="dark game">
+  <div class="dark game" on.keydown={commands.press(event)}>
     <header>
       <h1>"The Shadow That " <em>"Lies"</em></h1>
       <Route/>
+      <Help/>
     </header>
     if session.current.phase() == :finished {
       <main class="ending">

@@ -38,3 +38,32 @@ test "each visitor gets a journey of their own, as does one whose saved journey 
   expect first.is_visible("I can't find it") and second.is_visible("I can't find it")
   expect first.stored(:tab, "journey") != second.stored(:tab, "journey")
 }
+
+test "a camp can be played with the keys, which do nothing out of turn or behind the help" {
+  set_time_limit(120s)
+  tab = resume(fresh_journey)
+  for key in ["a", "n", "t", "s", "7"] { tab.press(key) }
+  tab.click("How to play")
+  expect tab.is_visible("One shadow is lying")
+  tab.press("2")
+  tab.click("Back to the camp")
+  expect tab.is_disabled("Pick a shadow in the picture") and tab.is_visible("First Well")
+
+  for key in ["1", "s"] { tab.press(key) }
+  expect tab.is_enabled("Accuse the house wagon") and tab.count(css(".sunline")) == 1
+  for key in ["a", "2", "a", "t"] { tab.press(key) }
+  expect tab.texts(css(".turn h3")) == ["Caught"] and tab.count(css(".scale .dot")) == 1
+  expect tab.attribute("The truth", "aria-pressed") == "true"
+  for key in ["n", "n"] { tab.press(key) }
+  expect tab.is_visible("The White Pan")
+}
+
+test "a double click neither skips a verdict nor gives up the next camp" {
+  set_time_limit(120s)
+  tab = resume(fresh_journey)
+  tab.double_click("I can't find it")
+  wait(1s)
+  expect tab.is_visible("First Well")
+  tab.double_click("Travel on")
+  expect tab.is_visible("The White Pan") and tab.is_visible("I can't find it")
+}

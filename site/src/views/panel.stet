@@ -46,7 +46,9 @@ view Hunt(scene: Scene) {
   <p class="muted">
     "On any slope, an honest shadow's tip lies on the line from the sun over its object's top."
   </p>
-  <button class="ghost" on.click={session.judge(scene, none)}>"I can't find it"</button>
+  <button class="ghost" on.click={if is_deliberate(event) { session.judge(scene, none) }}>
+    "I can't find it"
+  </button>
 }
 
 view Review(verdict: Verdict) {
@@ -69,7 +71,10 @@ view Review(verdict: Verdict) {
     <button aria-pressed={not replay.shows_truth} on.click={replay.show(false)}>"The lie"</button>
     <button aria-pressed={replay.shows_truth} on.click={replay.show(true)}>"The truth"</button>
   </div>
-  <button class="primary" autofocus on.click={session.travel_on()}>
+  <button class="primary" autofocus on.click={if is_deliberate(event) { session.travel_on() }}>
     if session.current.next_plan() is none { "Open the logbook" } else { "Travel on" }
   </button>
 }
+
+// The second half of a double click lands on whichever button has just taken the first one's place.
+fn is_deliberate(click: PointerEvent) -> Bool { click.click_count <= 1 }
