@@ -34,7 +34,14 @@
   padding: 0.8rem 1.25rem 1.25rem;
 }
 
-.game > header { display: flex; flex-wrap: wrap; align-items: center; justify-content: space-between; gap: 0.5rem 2rem; }
+.game > header {
+  display: flex;
+  flex-wrap: wrap;
+  align-items: center;
+  justify-content: space-between;
+  gap: 0.25rem 1rem;
+}
+
 h1 { margin: 0 auto 0 0; font-size: 1.9rem; font-weight: 400; color: var(--cream); }
 h2, h3 { font-family: var(--font-heading); }
 h1 em { color: var(--gold); }
@@ -49,7 +56,10 @@ h1 em { color: var(--gold); }
 main { display: grid; grid-template-columns: minmax(0, 1fr) 17rem; gap: 1.5rem; align-items: start; }
 aside { display: grid; align-content: space-between; align-self: stretch; gap: 1.25rem; }
 .ending aside { align-content: start; }
-.ending td { height: auto; padding-block: 0.45rem; }
+
+@media (min-width: 40rem) {
+  .ending td { height: auto; padding-block: 0.45rem; }
+}
 
 @media (max-width: 40rem), (max-aspect-ratio: 6 / 5) {
   .game { width: 100%; align-content: start; padding-inline: 0.75rem; }

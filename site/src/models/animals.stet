@@ -14,7 +14,7 @@ pub fn strider() -> Model {
   ]
   pack: List<Part> = [
     box(at(-0.2, 3.85), vec3(0.8, 0.6, 0.35), :teal_paint),
-    ball(at(-0.2, 4.4), vec3(0.65, 0.6, 0.38), :canvas),
+    ball(at(-0.2, 4.4), vec3(0.65, 0.6, 0.38), :red_cloth),
   ]
   Model {
     body,
@@ -29,10 +29,10 @@ pub fn ox() -> Model {
     rod(at(1.2, 2.1), at(2.2, 2.7), 0.62, :dark_hide, taper: 0.7),
     ball(at(2.5, 2.7), vec3(0.75, 0.42, 0.45), :dark_hide),
     rod(at(-1.7, 2.2), at(-2.3, 1), 0.13, :dark_hide, taper: 0.6),
-    rod(at(2.4, 2.9), at(3, 3.8), 0.2, :bone, taper: 0.8),
-    rod(at(3, 3.75), at(2.7, 4.9), 0.17, :bone, taper: 0.5),
-    rod(at(2.2, 2.9), at(1.65, 3.6), 0.2, :bone, taper: 0.8),
-    rod(at(1.65, 3.55), at(1.85, 4.5), 0.17, :bone, taper: 0.5),
+    rod(at(2.4, 2.9), at(3, 3.8), 0.2, :iron, taper: 0.8),
+    rod(at(3, 3.75), at(2.7, 4.9), 0.17, :iron, taper: 0.5),
+    rod(at(2.2, 2.9), at(1.65, 3.6), 0.2, :iron, taper: 0.8),
+    rod(at(1.65, 3.55), at(1.85, 4.5), 0.17, :iron, taper: 0.5),
   ]
   hump: List<Part> = [ball(at(-0.15, 2.85), vec3(0.95, 0.65, 0.9), :pale_hide)]
   Model {

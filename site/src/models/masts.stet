@@ -10,7 +10,7 @@ pub fn banner_mast() -> Model {
     sheet(at(0, 6.6), at(0, 5.2), at(-2.9, 6.1), :red_cloth),
     sheet(at(0, 5.4), at(0, 4.1), at(-2.5, 4.5), :teal_cloth),
   ]
-  tent = rod(at(0, -0.3), at(0, 2.3), 1.7, :canvas, taper: 0.06)
+  tent = rod(at(0, -0.3), at(0, 2.3), 1.7, :teal_paint, taper: 0.06)
   Model {
     body: pole() + [tent],
     feature: Feature { parts: banner, anchor: top, growth: at(1, 0) },
@@ -27,7 +27,7 @@ pub fn wind_mast() -> Model {
       hub,
       hub + leading * 1.6,
       hub + trailing * 1.6,
-      if i % 2 == 0 { :canvas } else { :teal_cloth },
+      if i % 2 == 0 { :red_cloth } else { :teal_cloth },
     )
   })
 
@@ -54,7 +54,7 @@ pub fn lantern_mast() -> Model {
 fn pole() -> List<Part> {
   [
     rod(at(0, -0.2), at(0, 7), 0.17, :timber, taper: 0.7),
-    ball(at(0, 6.95), vec3(0.3, 0.3, 0.25), :bone),
+    ball(at(0, 6.95), vec3(0.3, 0.3, 0.25), :red_paint),
   ]
 }
 

@@ -9,10 +9,10 @@ pub fn covered_wagon() -> Model {
     ball(at(2.4, 5), vec3(0.26, 0.26, 0.3), :flame),
     rod(at(2, 1.2), at(3.3, 0.1), 0.07, :timber),
   ]
-  var hood: List<Part> = [rod(at(-1.9, 2.5), at(1.4, 2.5), 1.1, :canvas)]
+  var hood: List<Part> = [rod(at(-1.9, 2.5), at(1.4, 2.5), 1.1, :teal_cloth)]
   for rib in 0..4 {
     x = F32(rib) * 1.07 - 1.93
-    hood.push(rod(at(x, 2.5), at(x + 0.15, 2.5), 1.15, :red_cloth))
+    hood.push(rod(at(x, 2.5), at(x + 0.15, 2.5), 1.15, :canvas))
   }
 
   Model {
@@ -33,7 +33,7 @@ pub fn house_wagon() -> Model {
     body.push(box(at(side * 0.85, 2.45), vec3(0.27, 0.93, 0.27), :flame))
   }
 
-  dome: List<Part> = [ball(at(-0.6, 3.45), vec3(1.1, 0.9, 0.85), :canvas)]
+  dome: List<Part> = [ball(at(-0.6, 3.45), vec3(1.1, 0.9, 0.85), :red_paint)]
   Model {
     body,
     feature: Feature { parts: dome, anchor: at(-0.4, 3.1), growth: at(1, 1) },
@@ -44,8 +44,8 @@ pub fn house_wagon() -> Model {
 pub fn sail_wagon() -> Model {
   body = chassis(:teal_paint) + [
     rod(at(1, 1.6), at(1, 6.2), 0.12, :timber),
-    ball(at(1, 6.2), vec3(0.22, 0.22, 0.2), :bone),
-    sheet(at(1.25, 2.3), at(2.5, 2.1), at(1.15, 5.2), :canvas),
+    ball(at(1, 6.2), vec3(0.22, 0.22, 0.2), :red_paint),
+    sheet(at(1.25, 2.3), at(2.5, 2.1), at(1.15, 5.2), :teal_cloth),
   ]
   sail: List<Part> = [
     sheet(at(0.9, 2.5), at(-1.9, 2.6), at(0.9, 5.9), :red_cloth),

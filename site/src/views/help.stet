@@ -19,7 +19,7 @@ pub view Help() {
           "sun. A false direction or length does. A false outline keeps its tip, and gets a sail, "
           "a hump or some other part too large or too small."
         </p>
-        <p>"Each catch makes the next lie subtler, and each miss makes it bolder."</p>
+        <p>"Catches make the lies subtler, and misses make them bolder."</p>
         <Keys/>
         <button class="primary" on.click={@is_open = false}>"Back to the camp"</button>
       </div>
@@ -35,7 +35,7 @@ view Diagram() {
   >
     <rect width="400" height="130" fill="#3b2a63"/>
     <path d="M0 112 Q80 86 160 104 T340 88 Q375 72 400 80 V130 H0 Z" fill="#d98a6c"/>
-    <path d="M160 106 Q240 124 340 90" fill="none" stroke="#4a2a4c" stroke-width="6"/>
+    <path d="M160 106 Q240 124 340 90" fill="none" stroke="#140c22" stroke-width="6"/>
     <path d="M160 104 V52" stroke="#fff3dc" stroke-width="3"/>
     <path d="M160 56 L136 63 L160 70 Z" fill="#e0402f"/>
     <path d="M30 26 L340 88" stroke="#ffcd7d" stroke-dasharray="4 4"/>

@@ -24,7 +24,7 @@ test "the last verdict leads to a logbook of all twelve camps, and then to a cle
     "5 The Slow Dunes dune ox 40% too long Caught",
   ]
   expect tab.is_visible("You caught 9 of 12")
-  expect tab.texts(css(".fault-outline dd")) == ["70%", "75%"]
+  expect tab.texts(css(".fault-outline dd")) == ["75%", "70%"]
 
   tab.resize(390, 800)
   expect not tab.overflows_horizontally(css("html"))

@@ -23,6 +23,6 @@ dd { font-weight: 600; }
   clip-path: polygon(0 45%, 100% 0, 100% 100%, 0 55%);
 }
 
-.route { display: flex; gap: 0.85rem; margin: 0; padding: 0.4rem 2px; list-style: none; }
+.route { display: flex; gap: min(0.85rem, 2.2vw); margin: 0; padding: 0.4rem 2px; list-style: none; }
 .route .dot { margin: 0; }
 .here { outline: 1px solid var(--cream); outline-offset: 3px; }

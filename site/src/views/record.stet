@@ -16,16 +16,16 @@ pub view Record() {
         <Scale fault={fault}/>
         <dl>
           <Extreme
-            class="caught"
-            term="Smallest caught"
-            fault={fault}
-            size={smallest_caught(@verdicts, fault)}
-          />
-          <Extreme
             class="escaped"
             term="Largest escaped"
             fault={fault}
             size={largest_escaped(@verdicts, fault)}
+          />
+          <Extreme
+            class="caught"
+            term="Smallest caught"
+            fault={fault}
+            size={smallest_caught(@verdicts, fault)}
           />
         </dl>
       </div>

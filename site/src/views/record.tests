@@ -9,8 +9,8 @@ test "the record has each kind's extremes, and the route has each camp's outcome
     past(:direction, 34, 0), past(:length, -55, 3), past(:direction, -17, 0),
     past(:length, 30, none), past(:direction, 23, 1),
   ])
-  expect tab.texts(css(".fault-direction dl")) == ["Smallest caught 17° Largest escaped 23°"]
-  expect tab.texts(css(".fault-length dd")) == ["–", "55%"]
+  expect tab.texts(css(".fault-direction dl")) == ["Largest escaped 23° Smallest caught 17°"]
+  expect tab.texts(css(".fault-length dd")) == ["55%", "–"]
   expect tab.texts(css(".fault-outline dd")) == ["–", "–"]
 
   scale = tab.bounding_box(css(".fault-direction .scale"))

@@ -14,7 +14,6 @@ pub table Material | color: Rgb     | sheer: F32 | glow: F32 {
   teal_cloth       | srgb(0x22b0c0) | 0.5        | 0
   pale_hide        | srgb(0xb98a68) | 0          | 0
   dark_hide        | srgb(0x6a5064) | 0          | 0
-  bone             | srgb(0xf2e8d8) | 0.1        | 0
   flame            | srgb(0xffd98a) | 0          | 1.5
 }
 
