@@ -31,4 +31,9 @@ pub fn Construction.end(self) -> Vec2 {
 // How far the line passes from the middle of the sun.
 pub fn Construction.miss(self) -> F32 { abs(@heading().cross(@sun - @tip)) }
 
+// How far the tip lies from the sun's own ray over the figure.
+pub fn Construction.stray(self) -> F32 {
+  abs((@peak - @sun).normalize_or_zero().cross(@tip - @sun))
+}
+
 fn Construction.heading(self) -> Vec2 { (@peak - @tip).normalize_or_zero() }

@@ -1,4 +1,5 @@
 import ../world/figure { Figure }
+import ../world/terrain { Terrain, Wave }
 import ./lie { Lie }
 import ./samples { level_camp, standing }
 
@@ -36,4 +37,13 @@ test "a change inside another shadow doesn't count" {
 test "a change behind another figure doesn't count" {
   giant = Figure { ..standing(:house_wagon, 0, 14), scale: 6 }
   expect change(too_long, [standing(:ox, 0, 80), giant]) == 0
+}
+
+// The ridge is 45 meters away and 12 high, and the ground is back at its usual height by the ox.
+test "a change behind a hill doesn't count" {
+  ridge = Wave { frequency: vec2(0, 0.035), amplitude: 12, phase: 0, meander: 0 }
+  level = level_camp([standing(:ox, 0, 90)])
+  hilly = Camp { ..level, terrain: Terrain { ..level.terrain, waves: [ridge] } }
+  told = too_long.falsify(level.honest_casters()[0])
+  expect visible_change(level, 0, told) > 0 and visible_change(hilly, 0, told) == 0
 }

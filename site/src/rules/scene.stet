@@ -10,6 +10,11 @@ import ./plot { Plot }
 
 // In square units of a picture that's 1600 by 1000.
 pub const least_visible_change = 400
+
+// A false line has to clear the sun's disc, and a false tip has to be plainly off its sunline.
+const least_miss: F32 = camera.sun_radius + 4
+const least_stray: F32 = 9
+
 const most_camps_tried = 300
 
 // Only this file can make a Scene, so none exists whose lie can't be seen.
@@ -65,7 +70,8 @@ fn false_caster(camp: Camp, liar: Size, lie: Lie) -> Caster {
 
 // Right under the sun, a shadow of any length lines up with it, and the lines would prove nothing.
 fn is_exposed_by_its_line(camp: Camp, told: Caster, lie: Lie) -> Bool {
-  lie.fault == :outline or Construction(camp, told).miss() > camera.sun_radius + 4
+  line = Construction(camp, told)
+  lie.fault == :outline or (line.miss() > least_miss and line.stray() > least_stray)
 }
 
 // A false shadow is laid out as strictly as the others, or its untidiness would give it away.
