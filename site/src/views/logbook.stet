@@ -4,6 +4,7 @@ import extra/data_table
 import ../rules/journey { camp_count }
 import ../rules/verdict { Verdict }
 import ../state/session
+import ./panel { is_deliberate }
 import ./words
 
 data Entry { number: Int, camp: Text, liar: Text, lie: Text, outcome: Text }
@@ -51,6 +52,8 @@ pub view Farewell(verdicts: [Verdict]) {
       <h2 tabindex="-1" autofocus>"You caught {@caught} of {camp_count}"</h2>
     </hgroup>
     <p>{words.reputation(@caught)}</p>
-    <button class="primary" on.click={session.set_out()}>"Set out again"</button>
+    <button class="primary" on.click={if is_deliberate(event) { session.set_out() }}>
+      "Set out again"
+    </button>
   </section>
 }

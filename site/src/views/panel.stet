@@ -77,4 +77,4 @@ view Review(verdict: Verdict) {
 }
 
 // The second half of a double click lands on whichever button has just taken the first one's place.
-fn is_deliberate(click: PointerEvent) -> Bool { click.click_count <= 1 }
+pub fn is_deliberate(click: PointerEvent) -> Bool { click.click_count <= 1 }
