@@ -47,3 +47,20 @@ test "a change behind a hill doesn't count" {
   told = too_long.falsify(level.honest_casters()[0])
   expect visible_change(level, 0, told) > 0 and visible_change(hilly, 0, told) == 0
 }
+
+// The ground rises toward the sun by one in eight, so it gets only 37% of the light.
+test "a change on a dim slope doesn't count" {
+  bank = Wave { frequency: vec2(0, 0.001), amplitude: 125, phase: -0.11, meander: 0 }
+  level = level_camp([standing(:sail_wagon, 0, 110)])
+  dim = Camp { ..level, terrain: Terrain { ..level.terrain, waves: [bank] } }
+  told = wide_sail.falsify(level.honest_casters()[0])
+  expect visible_change(level, 0, told) > 0 and visible_change(dim, 0, told) == 0
+}
+
+// The sail's shadow ends by row 690, and the mast begins below that.
+test "a change behind a figure's number doesn't count" {
+  (wagon, mast) = (standing(:sail_wagon, 0, 80), standing(:lantern_mast, 0.3, 29))
+  expect Body(mast).bounds().low.y > 690
+  wider = Lie { fault: :outline, amount: 90 }
+  expect change(wider, [wagon, mast]) < change(wider, [wagon])
+}

@@ -1,5 +1,5 @@
 import shading { vec2 }
-import test_tabs { BrowserTab, css, wait }
+import test_tabs { BoundingBox, BrowserTab, css, wait }
 import ../playing { accuse, fresh_journey, on_canvas, resume, travel_on }
 
 with test_tabs
@@ -86,5 +86,29 @@ test "a sunline passes through an honest tip and misses the false one, and is pa
     tip = end_of(tab, ".proof:nth-of-type({i + 1}) .ray", 1)
     gap = (ends[1] - ends[0]).normalize_or_zero().cross(tip - ends[0]).abs()
     expect ends[1].y > tip.y and (if i == 0 { gap > 20 } else { gap < 1 })
+  }
+}
+
+test "a verdict zooms out to show the lines, and traces the true shadow from foot to tip" {
+  set_time_limit(120s)
+  tab = resume(fresh_journey)
+  whole = tab.bounding_box(css("canvas"))
+  tab.click("Zoom in")
+  wait(1s)
+  expect tab.bounding_box(css("canvas")).width > whole.width
+  tab.click("I can't find it")
+  tab.click("The truth")
+  wait(2s)
+  expect tab.bounding_box(css("canvas")) == whole
+
+  traced = tab.bounding_box(css(".outline"))
+  for end in 1..=2 {
+    (x, y) = on_canvas(tab, end_of(tab, ".false .base", end))
+    expect traced.overlaps(BoundingBox {
+      x: whole.x + x - 3,
+      y: whole.y + y - 3,
+      width: 6,
+      height: 6,
+    })
   }
 }
