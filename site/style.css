@@ -7,6 +7,13 @@
   --cream: #fff3dc;
   --gold: #ffcd7d;
   --lie: #6ff0ff;
+  --radius: 10px;
+  --font-size: 15px;
+  --font-heading: "Iowan Old Style", "Palatino Linotype", Palatino, Georgia, serif;
+}
+
+/* The page is always dark, and these tint the look to match the twilight. */
+:root:has(.dark) {
   --background: var(--night);
   --card: #211a3c;
   --popover: #211a3c;
@@ -17,9 +24,6 @@
   --muted-foreground: #b7acd0;
   --primary: var(--gold);
   --primary-foreground: var(--night);
-  --radius: 10px;
-  --font-size: 15px;
-  --font-heading: "Iowan Old Style", "Palatino Linotype", Palatino, Georgia, serif;
 }
 
 /* The game is as wide as it can be while the whole picture fits the window's height. */
