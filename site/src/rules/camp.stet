@@ -11,12 +11,17 @@ import ./plot { Plot }
 
 const tries_for_each_figure = 250
 
-// The figures are in order from the left of the picture to the right.
+// The figures are in order from the left of the picture to the right. A lie has its stated size
+// only if the sun is low enough for rounding not to matter, and the figures are true to their
+// models.
 pub data Camp { sun: Sun, terrain: Terrain, figures: List<Figure> }
+  where sun.reach >= 400 and figures.all(figure => figure.feature_size == 100)
 
 // Returns none if the ground that it chose has no room for so many figures. The search is heavy, so
 // it runs as Wasm.
 export fn pitch(seed: u64, count: Size) -> Camp? {
+  claim if result is some(camp) { camp.figures.size == count }
+
   var rng = random.new(seed)
   sun = Sun { bearing: either_sign(edit rng) * rng.between(40, 240), reach: rng.between(450, 510) }
   var camp = Camp { sun, terrain: Terrain.rolling(edit rng, sun), figures: [] }

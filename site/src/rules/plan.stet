@@ -21,7 +21,9 @@ pub fn Plan.new(seed: Int, stop: Size, level: Level) -> Plan {
 }
 
 pub fn Plan.scene(self) -> Scene? {
-  claim if result is some(scene) { scene.lie == @lie }
+  claim if result is some(scene) {
+    scene.lie == @lie and scene.camp.figures.size == @figure_count
+  }
 
   var rng = random.stream(@seed, 3 * @stop + 1)
   Scene.generate(edit rng, @figure_count, @lie)

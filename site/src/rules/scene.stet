@@ -20,10 +20,17 @@ const most_camps_tried = 300
 // Only this file can make a Scene, so none exists whose lie can't be seen.
 pub type Scene { pub readonly camp: Camp, pub readonly liar: Size, pub readonly lie: Lie }
   claim @liar < @camp.figures.size
-  claim visible_change(@camp, @liar, false_caster(@camp, @liar, @lie)) >= least_visible_change
+  claim visible_change(@camp, @liar, false_caster(@camp, @liar, @lie)) >= 400
+
+  // The line through a false direction's or length's tip misses the sun's disc.
+  claim if @lie.fault != :outline {
+    Construction(@camp, false_caster(@camp, @liar, @lie)).miss() > camera.sun_radius
+  }
 
 pub fn Scene.accept(camp: Camp, liar: Size, lie: Lie) -> Scene? {
-  claim if result is some(scene) { scene.liar == liar and scene.lie == lie }
+  claim if result is some(scene) {
+    identical(scene.camp, camp) and scene.liar == liar and scene.lie == lie
+  }
 
   if liar >= camp.figures.size { return none }
   told = false_caster(camp, liar, lie)
@@ -34,7 +41,7 @@ pub fn Scene.accept(camp: Camp, liar: Size, lie: Lie) -> Scene? {
 
 // Pitches camps until one of them has a figure that can tell this lie.
 pub fn Scene.generate(edit rng: Rng, figure_count: Size, lie: Lie) -> Scene? {
-  claim if result is some(scene) { scene.lie == lie }
+  claim if result is some(scene) { scene.lie == lie and scene.camp.figures.size == figure_count }
 
   for _ in 0..most_camps_tried {
     camp = pitch(rng.next(), figure_count) else continue
@@ -54,8 +61,17 @@ pub fn Scene.casters(self) -> List<Caster> {
     identical(result[i], Caster { figure: @camp.figures[i], sun: @camp.sun }) == (i != @liar)
   }
 
-  // The false one is false in the way that the player will be told.
+  // The false one is the one that was found to be visible.
   claim identical(result[@liar], false_caster(@camp, @liar, @lie))
+
+  // It's false in the way, and by the amount, that the player will be told. A length is rounded to
+  // a centimeter for each meter of height, which is less than a quarter of a percent.
+  claim match @lie.fault {
+    :direction => result[@liar].sun.bearing - @camp.sun.bearing == 10 * @lie.amount
+    :length => (100 * result[@liar].sun.reach - (100 + @lie.amount) * @camp.sun.reach).abs() * 4
+      < @camp.sun.reach
+    :outline => result[@liar].figure.feature_size == 100 + @lie.amount
+  }
 
   var casters = @camp.honest_casters()
   casters[@liar] = false_caster(@camp, @liar, @lie)
