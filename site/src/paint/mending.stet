@@ -2,6 +2,7 @@
 import shading { Vec2 }
 import ../rules/scene { Scene }
 import ../world/bounds { Bounds }
+import ../world/figure { Figure }
 import ../world/shadow { Caster }
 import ./shade { Shade }
 import ./tile { Tile, point_of, whole_canvas }
@@ -11,6 +12,21 @@ pub const last_step = 8
 pub type Step = Int where 0 <= it <= last_step
 
 pub fn casters_at(scene: Scene, step: Step) -> List<Caster> {
+  // The honest shadows stay put at every step.
+  claim result.size == scene.camp.figures.size
+  claim every i, figure in scene.camp.figures {
+    if i != scene.liar { identical(result[i], Caster { figure, sun: scene.camp.sun }) }
+  }
+
+  // The false one starts as it was hunted, ends honest, and never strays from between the two.
+  claim if step == 0 { identical(result, scene.casters()) }
+  claim if step == last_step { identical(result, scene.camp.honest_casters()) }
+  claim is_on_the_way(
+    result[scene.liar],
+    scene.casters()[scene.liar],
+    scene.camp.honest_casters()[scene.liar],
+  )
+
   var casters = scene.casters()
   truth = scene.camp.honest_casters()[scene.liar]
   edit told = casters[scene.liar]
@@ -21,6 +37,15 @@ pub fn casters_at(scene: Scene, step: Step) -> List<Caster> {
 }
 
 fn partway(from: Int, to: Int, step: Step) -> Int { from + (to - from) * step / last_step }
+
+spec fn is_on_the_way(now: Caster, lie: Caster, truth: Caster) -> Bool {
+  is_between(now.sun.bearing, lie.sun.bearing, truth.sun.bearing)
+    and is_between(now.sun.reach, lie.sun.reach, truth.sun.reach)
+    and is_between(now.figure.feature_size, lie.figure.feature_size, truth.figure.feature_size)
+    and identical(now.figure, Figure { ..truth.figure, feature_size: now.figure.feature_size })
+}
+
+spec fn is_between(value: Int, a: Int, b: Int) -> Bool { min(a, b) <= value <= max(a, b) }
 
 // The pixels that the shadow passes over on its way.
 pub fn swept_tile(scene: Scene) -> Tile {

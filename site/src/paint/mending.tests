@@ -13,3 +13,13 @@ test "the true outline reaches the true tip, and not the false one" {
   tip = camera.project(casters_at(scene, step)[scene.liar].tip(scene.camp.terrain).point)
   expect true_outline(scene).any(point => (point - tip).length() < 4) == (step == last_step)
 }
+
+// The first liar's shadow is turned by 34°, so each step takes back 4.25°.
+test "the shadow moves at an even pace" {
+  scene = Plan(1, 0, 0).scene() else panic("no scene was found")
+  turns = List.filled_by(9, step => {
+    (casters_at(scene, step)[scene.liar].sun.bearing - scene.camp.sun.bearing).abs()
+  })
+
+  expect turns == [340, 298, 255, 213, 170, 128, 85, 43, 0]
+}
