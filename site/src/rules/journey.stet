@@ -21,6 +21,15 @@ pub type Journey {
   claim @verdicts.size <= camp_count and @sunlines.size <= sunline_count
   claim if @is_reviewing { @verdicts.size > 0 }
 
+  // Nothing changes the seed, takes back a verdict or refunds a sunline.
+  claim every method {
+    @seed == old @seed and extends(@verdicts, old @verdicts) and extends(@sunlines, old @sunlines)
+  }
+
+spec fn extends<T: Equal>(now: [T], before: [T]) -> Bool {
+  before.size <= now.size and now[..before.size] == before
+}
+
 pub Journey is Json
 
 pub fn Journey.new(seed: Int) -> Journey { Journey { seed } }
@@ -58,7 +67,8 @@ pub fn Journey.judge(edit self, verdict: Verdict) {
   // Nobody gets a second guess, and no earlier verdict is lost.
   claim @verdicts
     == if old @phase() == :hunting { old @verdicts + [verdict] } else { old @verdicts }
-  claim @phase() != :hunting and @stop() == old @stop()
+  claim @phase() != :hunting and @stop() == old @stop() and @plan() == old @plan()
+  claim @sunlines == old @sunlines
 
   if @phase() != :hunting { return }
   @verdicts.push(verdict)
@@ -67,8 +77,16 @@ pub fn Journey.judge(edit self, verdict: Verdict) {
 
 pub fn Journey.travel_on(edit self) {
   // A camp can't be skipped to keep a miss off the record.
-  claim @verdicts == old @verdicts
-  claim if old @phase() == :hunting { identical(self, old self) }
+  claim @verdicts == old @verdicts and @sunlines == old @sunlines
+  claim if old @phase() != :reviewing { identical(self, old self) }
+
+  // It leads to the camp that was foretold, or after the last one to the logbook.
+  claim if old @phase() == :reviewing {
+    match old @next_plan() {
+      some(next) => @phase() == :hunting and @stop() == old @stop() + 1 and @plan() == next
+      none => @phase() == :finished and @verdicts.size == camp_count
+    }
+  }
 
   @is_reviewing = false
 }
@@ -84,5 +102,13 @@ pub fn Journey.can_draw_sunline(self, figure: Size) -> Bool {
 }
 
 pub fn Journey.draw_sunline(edit self, figure: Size) {
+  // A sunline leaves the verdicts and the camp in view alone.
+  claim identical(self, Journey { ..old self, sunlines: @sunlines })
+
+  // One is spent just when the player is hunting, has some left, and hasn't drawn this one.
+  spec drawn = Sunline { stop: old @stop(), figure }
+  spec is_due = old @phase() == :hunting and old @sunlines.size < 5 and not old @sunlines.has(drawn)
+  claim @sunlines == if is_due { old @sunlines + [drawn] } else { old @sunlines }
+
   if @can_draw_sunline(figure) { @sunlines.push(Sunline { stop: @stop(), figure }) }
 }
