@@ -2,13 +2,14 @@
 import random
 import ../world/chance { either_sign }
 import ./lie { Fault, Lie }
-import ./scene { Scene }
+import ./scene { Scene, most_camps_tried }
 
 pub const hardest_level = 8
 pub type Level = Int where 0 <= it <= hardest_level
 
 // A bold lie needs room, and a subtle one is harder to find in a crowd.
 const figure_counts: [Size] = [6, 6, 7, 7, 7, 8, 8, 8, 9]
+const fewest_figures = 3
 
 // `stop` counts a journey's camps from 0.
 pub data Plan { seed: Int, stop: Size, figure_count: Size, lie: Lie }
@@ -20,13 +21,19 @@ pub fn Plan.new(seed: Int, stop: Size, level: Level) -> Plan {
   Plan { seed, stop, figure_count: figure_counts[level], lie }
 }
 
-pub fn Plan.scene(self) -> Scene? {
+// Searching again would only give the same camps, so if none of them will do, the search goes on
+// with one figure fewer.
+pub fn Plan.scene(self, tries: Size = most_camps_tried) -> Scene? {
   claim if result is some(scene) {
-    scene.lie == @lie and scene.camp.figures.size == @figure_count
+    scene.lie == @lie and fewest_figures <= scene.camp.figures.size <= @figure_count
   }
 
   var rng = random.stream(@seed, 3 * @stop + 1)
-  Scene.generate(edit rng, @figure_count, @lie)
+  for count in reverse fewest_figures..=@figure_count {
+    if Scene.generate(edit rng, count, @lie, tries: tries) is some(scene) { return scene }
+  }
+
+  none
 }
 
 pub fn lie_size(fault: Fault, level: Level) -> Int {

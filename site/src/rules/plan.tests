@@ -11,7 +11,25 @@ test "each level's lies are smaller than the last's" {
 
 test "a scene is found for the boldest and the subtlest lies, at every stop" {
   set_time_limit(120s)
-  expect Plan(each(0..6), each(0..12), each(0, hardest_level)).scene() is not none
+  plan = Plan(each(0..6), each(0..12), each(0, hardest_level))
+  expect plan.scene()?.camp.figures.size == plan.figure_count
+}
+
+// A journey searches 300 camps, so there's a wide margin if a scene turns up in the first 30.
+test "every lie that a journey can serve is soon found among the full number of figures" {
+  set_time_limit(120s)
+  (fault, level) = (each(Fault.all), each(0..=hardest_level))
+  lie = Lie { fault, amount: each(-1, 1) * lie_size(fault, level) }
+  scene = Plan { ..Plan(0, level, level), lie }.scene(tries: 30)
+  expect scene?.camp.figures.size == [6, 6, 7, 7, 7, 8, 8, 8, 9][level]
+}
+
+test "a plan that finds no scene goes on with fewer figures, and gives up if none will do" {
+  crowded = Plan { ..Plan(1, 0, 0), figure_count: 14 }
+  expect crowded.scene(tries: 1) is some(scene) and scene.camp.figures.size < 14
+  expect crowded.scene(tries: 1) == crowded.scene(tries: 1)
+  unseen = Plan { ..Plan(1, 0, 0), lie: Lie { fault: :length, amount: 1 } }
+  expect unseen.scene(tries: 2) is none
 }
 
 test "a plan gives the same scene each time, and the next stop gives another" {

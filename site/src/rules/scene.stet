@@ -15,7 +15,7 @@ pub const least_visible_change = 400
 const least_miss: F32 = camera.sun_radius + 4
 const least_stray: F32 = 9
 
-const most_camps_tried = 300
+pub const most_camps_tried = 300
 
 // Only this file can make a Scene, so none exists whose lie can't be seen.
 pub type Scene { pub readonly camp: Camp, pub readonly liar: Size, pub readonly lie: Lie }
@@ -40,10 +40,15 @@ pub fn Scene.accept(camp: Camp, liar: Size, lie: Lie) -> Scene? {
 }
 
 // Pitches camps until one of them has a figure that can tell this lie.
-pub fn Scene.generate(edit rng: Rng, figure_count: Size, lie: Lie) -> Scene? {
+pub fn Scene.generate(
+  edit rng: Rng,
+  figure_count: Size,
+  lie: Lie,
+  tries: Size = most_camps_tried,
+) -> Scene? {
   claim if result is some(scene) { scene.lie == lie and scene.camp.figures.size == figure_count }
 
-  for _ in 0..most_camps_tried {
+  for _ in 0..tries {
     camp = pitch(rng.next(), figure_count) else continue
     for liar in rng.sample(List<Size>.filled_by(figure_count, i => i), figure_count) {
       if Scene.accept(camp, liar, lie) is some(scene) { return scene }

@@ -44,7 +44,8 @@ task paint_wanted {
 
 // Returns none if a worker couldn't be loaded.
 fn painting_of(plan: Plan) -> Painting? {
-  scene = try try await worker.run(() => plan.scene())
+  // The same plan would only fail again, so that isn't left to be retried.
+  scene = try await worker.run(() => plan.scene() else panic("no camp can hold this lie"))
   picture = Picture { camp: scene.camp, casters: scene.casters(), land: land_of(plan) }
   image = OffscreenCanvas(pixels_across, pixels_down)
   pen = try image.get_context("2d")
