@@ -1,6 +1,7 @@
 // A journey is one session: twelve camps, with one accusation at each.
 import json { Json }
 import ./plan { Plan }
+import ./puzzle { Puzzle }
 import ./verdict { Verdict, level_after }
 
 pub const camp_count = 12
@@ -63,14 +64,34 @@ pub fn Journey.next_plan(self) -> Plan? {
 
 fn Journey.plan_at(self, stop: Size) -> Plan { Plan(@seed, stop, level_after(@verdicts[..stop])) }
 
-pub fn Journey.judge(edit self, verdict: Verdict) {
-  // Nobody gets a second guess, and no earlier verdict is lost.
-  claim @verdicts
-    == if old @phase() == :hunting { old @verdicts + [verdict] } else { old @verdicts }
-  claim @phase() != :hunting and @stop() == old @stop() and @plan() == old @plan()
-  claim @sunlines == old @sunlines
+// With nobody accused, the player has given up.
+pub fn Journey.judge(edit self, puzzle: Puzzle, accused: Size?) {
+  // Nobody gets a second guess, and only the camp that's in view can be judged.
+  spec is_due = old @phase() == :hunting and puzzle.plan == old @plan()
+  claim if not is_due { identical(self, old self) }
+  claim @stop() == old @stop() and @plan() == old @plan() and @sunlines == old @sunlines
 
-  if @phase() != :hunting { return }
+  // The verdict has that camp's own lie and liar, and whoever the player accused.
+  claim if is_due {
+    @phase() == :reviewing
+      and @verdicts.size == old @verdicts.size + 1
+      and @verdict() is some(verdict)
+      and @plan().scene() is some(scene)
+      and verdict.lie == scene.lie
+      and verdict.liar == scene.liar
+      and verdict.kind == scene.camp.figures[scene.liar].kind
+      and verdict.accused == accused
+  }
+
+  if @phase() != :hunting or puzzle.plan != @plan() { return }
+  (scene, liar) = (puzzle.scene, puzzle.scene.liar)
+  @record(Verdict { lie: scene.lie, kind: scene.camp.figures[liar].kind, liar, accused })
+}
+
+fn Journey.record(edit self, verdict: Verdict) {
+  require @phase() == :hunting
+  claim @verdicts == old @verdicts + [verdict]
+
   @verdicts.push(verdict)
   @is_reviewing = true
 }

@@ -33,7 +33,7 @@ test "a camp stays the same while it's reviewed, and the next is the one that wa
   for stop in 0..12 {
     expect journey.phase() == :hunting and journey.stop() == stop and journey.verdict() is none
     hunted = journey.plan()
-    journey.judge(if (catches >> stop) % 2 == 1 { caught } else { missed })
+    journey.record(if (catches >> stop) % 2 == 1 { caught } else { missed })
     expect journey.plan() == hunted and journey.phase() == :reviewing
     foretold = journey.next_plan()
     journey.travel_on()
@@ -43,11 +43,27 @@ test "a camp stays the same while it's reviewed, and the next is the one that wa
   expect journey.phase() == :finished
 }
 
+test "a verdict is taken once, and only on the camp that's in view" {
+  var journey = Journey(1)
+  first = Puzzle(journey.plan())
+  journey.judge(Puzzle(Journey(2).plan()), 0)
+  expect journey == Journey(1)
+
+  journey.judge(first, 4)
+  journey.judge(first, 0)
+  journey.travel_on()
+  journey.judge(first, 0)
+  expect journey.phase() == :hunting and journey.verdicts.size == 1
+  verdict = journey.verdicts[0]
+  expect verdict.kind == :house_wagon and verdict.liar == 0 and verdict.accused == 4
+  expect verdict.lie.fault == :direction and verdict.lie.size() == 34
+}
+
 test "a sunline isn't paid for twice, and the sixth is refused" {
   var journey = Journey(5)
   for _ in 0..2 { journey.draw_sunline(0) }
   expect journey.sunlines_left() == 4 and journey.has_sunline(0)
-  journey.judge(caught)
+  journey.record(caught)
   journey.travel_on()
   expect not journey.has_sunline(0)
   for figure in 0..5 { journey.draw_sunline(figure) }

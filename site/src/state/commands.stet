@@ -11,7 +11,7 @@ const digits: [Keys] = ["1", "2", "3", "4", "5", "6", "7", "8", "9"]
 var listener = shortcuts.Listener()
 
 live available: List<Command<Action>> = match session.current.phase() {
-  :hunting => hunting_commands(studio.painting?.scene.camp.figures.size else 0)
+  :hunting => hunting_commands(studio.painting?.puzzle.scene.camp.figures.size else 0)
   :reviewing => [
     Command { id: :compare, label: "Show the lie or the truth", keys: "t" },
     Command { id: :travel_on, label: "Travel on", keys: "n" },
@@ -44,5 +44,5 @@ pub fn press(key: KeyEvent) {
 
 fn accuse() {
   painting = studio.painting else return
-  if session.suspect is not none { session.judge(painting.scene, session.suspect) }
+  if session.suspect is not none { session.judge(painting.puzzle, session.suspect) }
 }

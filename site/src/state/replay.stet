@@ -21,11 +21,11 @@ pub fn show(is_truth: Bool) {
 }
 
 task paint_frames {
-  restart on studio.painting?.plan
+  restart on studio.painting?.puzzle.plan
 
   (@frames, @step, @shows_truth, @was_chosen) = ([], 0, false, false)
   painting = studio.painting else return
-  (scene, land) = (painting.scene, studio.land_of(painting.plan))
+  (scene, land) = (painting.puzzle.scene, studio.land_of(painting.puzzle.plan))
   tile = await worker.run(() => swept_tile(scene)) else return
   for next in 0..=last_step {
     picture = Picture { camp: scene.camp, casters: casters_at(scene, next), land }

@@ -1,8 +1,7 @@
 // The journey that's under way. It outlasts a reload, and each tab has its own.
 import storage
 import ../rules/journey { Journey }
-import ../rules/scene { Scene }
-import ../rules/verdict { Verdict }
+import ../rules/puzzle { Puzzle }
 
 live saved = storage.slot("journey", Journey(0), area: :tab)
 
@@ -24,11 +23,8 @@ pub fn choose(figure: Size) {
   if @current.phase() == :hunting { @suspect = figure }
 }
 
-// With nobody accused, the player has given up.
-pub fn judge(scene: Scene, accused: Size?) {
-  kind = scene.camp.figures[scene.liar].kind
-  verdict = Verdict { lie: scene.lie, kind, liar: scene.liar, accused }
-  @saved.change(it => it.judge(verdict))
+pub fn judge(puzzle: Puzzle, accused: Size?) {
+  @saved.change(it => it.judge(puzzle, accused))
   @suspect = none
 }
 

@@ -7,18 +7,18 @@ import ../paint/mending { true_outline }
 import ../paint/picture { Picture, paint }
 import ../paint/tile { pixels_across, pixels_down, whole_canvas }
 import ../rules/plan { Plan }
-import ../rules/scene { Scene }
+import ../rules/puzzle { Puzzle }
 import ./session
 
 const strip_count = 8
 
-pub data Painting { plan: Plan, scene: Scene, image: OffscreenCanvas, outline: List<Vec2> }
+pub data Painting { puzzle: Puzzle, image: OffscreenCanvas, outline: List<Vec2> }
 
 var paintings: List<Painting> = []
 pub var is_stuck = false
 
 // This is none until the camp that's in view has been painted.
-pub live painting = @paintings.first_where(it => it.plan == session.current.plan())
+pub live painting = @paintings.first_where(it => it.puzzle.plan == session.current.plan())
 
 live wanted: Plan? = if @painting is none {
   session.current.plan()
@@ -30,9 +30,9 @@ task paint_wanted {
   restart on @wanted
 
   plan = @wanted else return
-  while not @paintings.any(it => it.plan == plan) {
+  while not @paintings.any(it => it.puzzle.plan == plan) {
     if await painting_of(plan) is some(finished) {
-      @paintings.retain(it => it.plan == session.current.plan())
+      @paintings.retain(it => it.puzzle.plan == session.current.plan())
       @paintings.push(finished)
       @is_stuck = false
     } else {
@@ -44,8 +44,8 @@ task paint_wanted {
 
 // Returns none if a worker couldn't be loaded.
 fn painting_of(plan: Plan) -> Painting? {
-  // The same plan would only fail again, so that isn't left to be retried.
-  scene = try await worker.run(() => plan.scene() else panic("no camp can hold this lie"))
+  puzzle = try await worker.run(() => Puzzle(plan))
+  scene = puzzle.scene
   picture = Picture { camp: scene.camp, casters: scene.casters(), land: land_of(plan) }
   image = OffscreenCanvas(pixels_across, pixels_down)
   pen = try image.get_context("2d")
@@ -59,7 +59,7 @@ fn painting_of(plan: Plan) -> Painting? {
   }
 
   outline = try await worker.run(() => true_outline(scene))
-  Painting { plan, scene, image, outline }
+  Painting { puzzle, image, outline }
 }
 
 pub fn land_of(plan: Plan) -> Land { Land.all[plan.stop % Land.all.size] }

@@ -1,6 +1,6 @@
 // What the player can do now, and what came of it.
 import ../rules/journey { camp_count }
-import ../rules/scene { Scene }
+import ../rules/puzzle { Puzzle }
 import ../rules/verdict { Verdict }
 import ../state/replay
 import ../state/session
@@ -17,26 +17,28 @@ pub view Panel() {
       if studio.painting is some(painting) {
         match session.current.verdict() {
           some(verdict) => <Review verdict={verdict}/>
-          none => <Hunt scene={painting.scene}/>
+          none => <Hunt puzzle={painting.puzzle}/>
         }
       }
     </div>
   </section>
 }
 
-view Hunt(scene: Scene) {
+view Hunt(puzzle: Puzzle) {
+  live figures = puzzle.scene.camp.figures
+
   <p>
-    "One of these {scene.camp.figures.size} shadows has the wrong "
+    "One of these {@figures.size} shadows has the wrong "
     <strong>"direction"</strong> ", " <strong>"length"</strong> " or " <strong>"outline"</strong>
     ". The rest are only bent by the hills."
   </p>
   <button
     class="primary"
     disabled={session.suspect is none}
-    on.click={session.judge(scene, session.suspect)}
+    on.click={session.judge(puzzle, session.suspect)}
   >
     match session.suspect {
-      some(suspect) => "Accuse the {scene.camp.figures[suspect].kind.label}"
+      some(suspect) => "Accuse the {@figures[suspect].kind.label}"
       none => "Pick a shadow in the picture"
     }
   </button>
@@ -46,7 +48,7 @@ view Hunt(scene: Scene) {
   <p class="muted">
     "On any slope, an honest shadow's tip lies on the line from the sun over its object's top."
   </p>
-  <button class="ghost" on.click={if is_deliberate(event) { session.judge(scene, none) }}>
+  <button class="ghost" on.click={if is_deliberate(event) { session.judge(puzzle, none) }}>
     "I can't find it"
   </button>
 }

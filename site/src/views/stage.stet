@@ -26,7 +26,7 @@ pub view Stage() {
 
   <div class="stage">
     if studio.painting is some(painting) {
-      <Zoomable key={painting.plan} label="The camp" most={4.0} zoom={edit @zoom}>
+      <Zoomable key={painting.puzzle.plan} label="The camp" most={4.0} zoom={edit @zoom}>
         <Camp painting={painting}/>
       </Zoomable>
     } else {
@@ -58,7 +58,7 @@ pub view Vista() {
 
 view Camp(painting: Painting) {
   <div class="camp">
-    <div role="presentation" on.click={pick_shadow(painting.scene, event)}>
+    <div role="presentation" on.click={pick_shadow(painting.puzzle.scene, event)}>
       <canvas
         width={pixels_across}
         height={pixels_down}
@@ -67,8 +67,8 @@ view Camp(painting: Painting) {
         on.mount={await show(element, painting)}
       ></canvas>
     </div>
-    <Lines scene={painting.scene} true_outline={painting.outline}/>
-    for i, figure in painting.scene.camp.figures key i {
+    <Lines scene={painting.puzzle.scene} true_outline={painting.outline}/>
+    for i, figure in painting.puzzle.scene.camp.figures key i {
       <Marker index={i} figure={figure}/>
     }
   </div>
