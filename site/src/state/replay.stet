@@ -26,11 +26,19 @@ task paint_frames {
   (@frames, @step, @shows_truth, @was_chosen) = ([], 0, false, false)
   painting = studio.painting else return
   (scene, land) = (painting.puzzle.scene, studio.land_of(painting.puzzle.plan))
-  tile = await worker.run(() => swept_tile(scene)) else return
+  tile = await until_done(() => await worker.run(() => swept_tile(scene)))
   for next in 0..=last_step {
     picture = Picture { camp: scene.camp, casters: casters_at(scene, next), land }
-    patch = await worker.run(() => paint(picture, tile)) else return
+    patch = await until_done(() => await worker.run(() => paint(picture, tile)))
     @frames.push(patch)
+  }
+}
+
+// A job gives none if its worker couldn't be loaded.
+fn until_done<R: Owned>(job: fn() -> R?) -> R {
+  loop {
+    if await job() is some(done) { return done }
+    await sleep(studio.retry_time)
   }
 }
 

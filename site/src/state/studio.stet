@@ -11,6 +11,7 @@ import ../rules/puzzle { Puzzle }
 import ./session
 
 const strip_count = 8
+pub const retry_time = 3s
 
 pub data Painting { puzzle: Puzzle, image: OffscreenCanvas, outline: List<Vec2> }
 
@@ -37,7 +38,7 @@ task paint_wanted {
       @is_stuck = false
     } else {
       @is_stuck = true
-      await sleep(3s)
+      await sleep(retry_time)
     }
   }
 }
