@@ -3,33 +3,7 @@ import ../rules/lie { Fault, Lie }
 import ../rules/samples { level_camp, standing }
 import ../rules/scene { Scene }
 import ../world/sun { Sun }
-import ./tile { whole_canvas }
-
-fn painted(camp: Camp, casters: [Caster], tile: Tile) -> List<u32> {
-  pixels = paint(Picture { camp, casters, land: :rose_dunes }, tile).pixels
-  List.filled_by(tile.area(), i => pixels.load_le32(i * 4))
-}
-
-fn red(pixel: u32) -> Int { Int(pixel & 0xff) }
-
-test "an accepted lie plainly changes the painted picture" {
-  set_time_limit(120s)
-  var rng = random.new(each(0..2))
-  lie = Lie { fault: each(Fault.all), amount: each(-25, 25) }
-  scene = Scene.generate(edit rng, 6, lie) else panic("no scene was found")
-  (shown, honest, terrain) = (scene.casters(), scene.camp.honest_casters(), scene.camp.terrain)
-  tile = whole_canvas.within(
-    shown[scene.liar].extent(terrain).joined(honest[scene.liar].extent(terrain))
-  )
-  (lying, truthful) = (painted(scene.camp, shown, tile), painted(scene.camp, honest, tile))
-  var changed = 0
-  for i, pixel in lying {
-    if (red(pixel) - red(truthful[i])).abs() >= 25 { changed += 1 }
-  }
-
-  // Four hundred square units are nine hundred pixels.
-  expect changed >= 900
-}
+import ./pixels { painted }
 
 // The sail's foot is 2.5 meters up, so the shadows of the wheels and the deck lie above row 870.
 test "where a false shadow has the true one's shape, its color and its edges are the same" {

@@ -1,0 +1,76 @@
+// Checks on painted pixels that the lie in an accepted scene can be seen.
+import random
+import ../rules/evidence { visible_change }
+import ../rules/lie { Fault, Lie }
+import ../rules/plan { Plan, hardest_level, lie_size }
+import ../rules/scene { Scene }
+import ../world/silhouette { Body }
+import ./land { Land }
+import ./pixels { painted, red }
+import ./tile { point_of, whole_canvas }
+
+// Four hundred square units are nine hundred pixels.
+const least_pixels = 900
+
+// How many pixels the lie plainly changes, apart from any behind a figure's number.
+fn changed_pixels(scene: Scene, land: Land) -> Int {
+  (camp, shown, honest) = (scene.camp, scene.casters(), scene.camp.honest_casters())
+  tile = whole_canvas.within(
+    shown[scene.liar].extent(camp.terrain).joined(honest[scene.liar].extent(camp.terrain))
+  )
+  (lying, truthful) =
+    (painted(camp, shown, tile, land: land), painted(camp, honest, tile, land: land))
+  labels = camp.figures.map(figure => Body(figure).label())
+  var changed = 0
+  for i, pixel in lying {
+    if (red(pixel) - red(truthful[i])).abs() < 25 { continue }
+    point = point_of(tile.left + i % tile.width(), tile.top + i / tile.width())
+    if not labels.any(label => label.has(point)) { changed += 1 }
+  }
+
+  changed
+}
+
+fn measured(scene: Scene) -> Int {
+  visible_change(scene.camp, scene.liar, scene.casters()[scene.liar])
+}
+
+fn subtlest_scene(seed: Int, stop: Size) -> Scene {
+  Plan(seed, stop, hardest_level).scene() else panic("no scene was found")
+}
+
+test "an accepted lie plainly changes the painted picture" {
+  set_time_limit(120s)
+  var rng = random.new(each(0..2))
+  lie = Lie { fault: each(Fault.all), amount: each(-25, 25) }
+  scene = Scene.generate(edit rng, 6, lie) else panic("no scene was found")
+  expect changed_pixels(scene, :rose_dunes) >= least_pixels
+}
+
+test "the subtlest lies that a journey serves can be seen among nine figures, in every land" {
+  set_time_limit(120s)
+  (fault, land) = (each(Fault.all), each(Land.all))
+  lie = Lie { fault, amount: each(-1, 1) * lie_size(fault, hardest_level) }
+  plan = Plan { ..Plan(Int(land), 8, hardest_level), lie }
+  scene = plan.scene() else panic("no scene was found")
+  expect scene.camp.figures.size == 9 and changed_pixels(scene, land) >= least_pixels
+}
+
+// Of the subtlest outlines in 3,000 journeys, these changed the fewest pixels.
+test "a served scene that only just passes can be seen, in every land" {
+  set_time_limit(120s)
+  (seed, stop) = each((2068, 9), (448, 11), (1052, 11), (339, 8))
+  scene = subtlest_scene(seed, stop)
+  expect measured(scene) < 420 and changed_pixels(scene, each(Land.all)) >= least_pixels
+}
+
+// Of 25 camps, this one has the figure whose smallest lie changed the fewest pixels.
+test "the smallest false outline that each figure is allowed can be seen" {
+  set_time_limit(120s)
+  (camp, liar, sign) = (subtlest_scene(11, 0).camp, each(0..9), each(-1, 1))
+  for size in 1..=90 {
+    scene = Scene.accept(camp, liar, Lie { fault: :outline, amount: sign * size }) else continue
+    expect changed_pixels(scene, :violet_heath) >= least_pixels
+    return
+  }
+}
