@@ -1,4 +1,5 @@
 import ./figure { Kind }
+import ./parts { Solid }
 
 // The sun is straight ahead and the figure is side on to it, so the shadow of the model's point
 // (x, z) falls at x, and 5·z meters nearer than the figure.
@@ -35,4 +36,23 @@ test "a shadow ends at its tip, whatever the size of its feature" {
   for step in -60..=60 {
     expect not shadow.covers(vec3(F32(step) / 10, tip.y - 0.4, 0))
   }
+}
+
+// A Shadow skips most parts by their bounds, and the model tries every one.
+test "under any sun, a shadow covers just the ground from which a ray to the sun meets a part" {
+  sun = Sun { bearing: each(-580, 0, 240), reach: each(180, 820) }
+  figure = Figure { ..caster(each(Kind.all), feature_size: 175).figure, facing: vec2(0.8, 0.6) }
+  (shadow, solids) = (Shadow(Caster { figure, sun }), figure.parts().map(part => Solid(part)))
+  var covered = 0
+  for across in -20..=20 {
+    for height in 0..40 {
+      away = sun.heading() * (F32(height) / 5 / sun.slope())
+      from = Vec3.of(vec2(0, 80) + sun.heading().perpendicular() * (F32(across) / 4.1) - away, 0)
+      is_hidden = solids.any(solid => solid.hit(Ray { from, along: sun.direction() }) is not none)
+      expect shadow.covers(from) == is_hidden
+      if is_hidden { covered += 1 }
+    }
+  }
+
+  expect covered > 50
 }
