@@ -54,3 +54,13 @@ pub fn past(fault: Fault, amount: Amount, accused: Size?) -> Verdict {
 pub fn resume_after(verdicts: List<Verdict>) -> BrowserTab {
   resume(`{"seed": 1, "verdicts": ` + json.encode(verdicts) + `}`)
 }
+
+// After nine catches, this journey's camps have nine figures and the subtlest lies:
+// - At stop 9, the shadow of number 1, a house wagon, is 20% too long.
+// - At stop 10, the sail of number 2, a sail wagon, is 30% too small.
+// - At stop 11, the shadow of number 7, a banner mast, is turned by 5°.
+pub fn resume_late(stop: Size) -> BrowserTab {
+  resume_after(List.filled(stop, past(:direction, 34, 0)))
+}
+
+pub fn late_scene(stop: Size) -> Scene { Plan(1, stop, 8).scene() else panic("no scene was found") }
