@@ -1,5 +1,5 @@
 import test_tabs { css, open_tab, wait }
-import ./playing { accuse, fresh_journey, resume, travel_on }
+import ./playing { accuse, fresh_journey, resume, resume_late, travel_on }
 
 with test_tabs
 
@@ -19,6 +19,36 @@ test "a catch is explained, and makes the next lie subtler" {
   expect tab.texts(css(".turn h3")) == ["Escaped"]
   expect tab.has_text(css(".finding"), "Number 5 was honest. The liar was number 3.")
   expect tab.has_text(css(".finding"), "The sail wagon's shadow was 55% too long")
+}
+
+test "each kind of lie is explained and recorded at its size, in a camp of nine" {
+  set_time_limit(120s)
+  tab = resume_late(9)
+  expect tab.count(css(".marker")) == 9 and tab.has_text(css(".turn"), "One of these 9 shadows")
+  accuse(tab, 1)
+  expect tab.texts(css(".finding")) == [
+    "The liar was number 1. The house wagon's shadow was 20% too long, as measured on level ground.",
+  ]
+  travel_on(tab)
+
+  accuse(tab, 2)
+  expect tab.texts(css(".turn h3, .turn p")) == [
+    "Caught",
+    "The liar was number 2. In the sail wagon's shadow, its red sail was 30% too small.",
+    "Its tip was in the right place, so even its blue line meets the sun. Only the shape lied. The true shadow is traced in blue.",
+  ]
+  travel_on(tab)
+
+  tab.press("9")
+  expect tab.is_enabled("Accuse the dune ox")
+  tab.press("a")
+  expect tab.texts(css(".turn h3, .turn p")) == [
+    "Escaped",
+    "Number 9 was honest. The liar was number 7. The banner mast's shadow was turned 5° from the sun's line.",
+    "Each line runs from a shadow's tip through the top of its object. Only the blue one misses the sun. The true shadow is traced in blue.",
+  ]
+  expect tab.texts(css(".marker.liar")) == ["7"] and tab.texts(css(".marker.accused")) == ["9"]
+  expect tab.texts(css(".record dd")) == ["5°", "34°", "–", "20%", "–", "30%"]
 }
 
 test "giving up is an escape, and a reload gives no second guess" {

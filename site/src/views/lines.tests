@@ -1,6 +1,8 @@
 import shading { vec2 }
 import test_tabs { BoundingBox, BrowserTab, css, wait }
-import ../playing { accuse, fresh_journey, on_canvas, resume, travel_on }
+import ../playing { accuse, fresh_journey, late_scene, on_canvas, resume, resume_late, travel_on }
+import ../world/profile { ground_at }
+import ../world/shadow { Caster, Shadow }
 
 with test_tabs
 
@@ -33,6 +35,47 @@ test "each line starts at a painted shadow's tip, and all but the liar's end on 
     expect brightness(tab, tip + inward) < brightness(tab, tip - inward * 2) - 30
     expect (brightness(tab, end_of(tab, "{group} .onward", 2)) > 730) == (number != 1)
   }
+}
+
+test "among nine figures, the subtlest direction and length miss the sun, and an outline meets it" {
+  set_time_limit(120s)
+  (stop, liar, misses) = each((9, 1, true), (10, 2, false), (11, 7, true))
+  tab = resume_late(stop)
+  accuse(tab, 9)
+  expect tab.count(css(".proof")) == 9 and tab.count(css(".proof.false")) == 1
+  expect tab.count(css(".proof.false:nth-of-type({liar})")) == 1
+  for number in 1..=9 {
+    end = end_of(tab, ".proof:nth-of-type({number}) .onward", 2)
+    expect (brightness(tab, end) < 730) == (misses and number == liar)
+  }
+}
+
+fn traced_dots(tab: BrowserTab) -> List<Vec2> {
+  path = tab.attribute(css(".outline"), "d") else panic("nothing is traced")
+  path.split_text("h0").filter_map(dot => {
+    (x, y) = (try dot.strip_prefix("M")).cut(' ')
+    vec2(F32(try x.to_float()), F32(try (try y).to_float()))
+  })
+}
+
+// Whether there's both shadow and light close to a point of the picture.
+fn is_on_edge(scene: Scene, caster: Caster, point: Vec2) -> Bool {
+  shadow = Shadow(caster)
+  around = List.filled_by(81, i => point + vec2(F32(i % 9 - 4), F32(i / 9 - 4)) * 0.35)
+  dark = around.count(
+    at => ground_at(scene.camp.terrain, at) is some(spot) and shadow.covers(spot.point)
+  )
+  0 < dark < around.size
+}
+
+test "a false outline is traced along the true shadow's edge, and not its own" {
+  set_time_limit(120s)
+  (tab, scene) = (resume_late(10), late_scene(10))
+  accuse(tab, 2)
+  dots = traced_dots(tab)
+  tried = List.filled_by(40, i => dots[i * dots.size / 40])
+  expect tried.all(dot => is_on_edge(scene, scene.camp.honest_casters()[1], dot))
+  expect not tried.all(dot => is_on_edge(scene, scene.casters()[1], dot))
 }
 
 fn liars_tip(tab: BrowserTab) -> Vec2 {
