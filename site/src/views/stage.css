@@ -36,9 +36,10 @@ canvas { display: block; width: 100%; height: auto; }
   cursor: pointer;
 }
 
+/* This has to stay within Body.label at any size, so it allows for the border, which doesn't scale. */
 .marker span {
   position: absolute;
-  bottom: calc(100% + 0.4cqw);
+  bottom: calc(100% + 2px + 0.2cqw);
   left: 50%;
   translate: -50%;
   width: 1.6em;

@@ -1,5 +1,7 @@
 import test_tabs { css, wait }
-import ../playing { click_at, first_scene, fresh_journey, resume }
+import ../playing {
+  click_at, first_scene, fresh_journey, late_scene, on_canvas, resume, resume_late,
+}
 
 with test_tabs
 
@@ -18,4 +20,23 @@ test "a click on a shadow picks its figure, whether or not the view is zoomed" {
   central = bases.find_last_where(at => 420 < at.x < 1180 and at.y < 740) else panic("none shows")
   click_at(tab, bases[central])
   expect central > 0 and tab.texts(css(".marker[aria-pressed=true]")) == ["{central + 1}"]
+}
+
+// Ground under a label isn't counted as visible, which is only right if the number is drawn there.
+test "each number stays within the room that's kept for it, on a desk and on a phone" {
+  set_time_limit(120s)
+  (tab, scene) = (resume_late(10), late_scene(10))
+  for (width, height) in [(1280, 800), (390, 800)] {
+    tab.resize(width, height)
+    wait(1s)
+    (canvas, numbers) = (tab.bounding_box(css("canvas")), tab.bounding_boxes(css(".marker span")))
+    expect numbers.size == 9
+    for i, number in numbers {
+      label = Body(scene.camp.figures[i]).label()
+      ((left, top), (right, bottom)) = (on_canvas(tab, label.low), on_canvas(tab, label.high))
+      (x, y) = (number.x - canvas.x, number.y - canvas.y)
+      expect left <= x and x + number.width <= right
+      expect top <= y and y + number.height <= bottom
+    }
+  }
 }
