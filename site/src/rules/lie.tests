@@ -1,4 +1,5 @@
-import shading { Vec2, vec2 }
+import shading { Vec2, direction, vec2 }
+import ../world/sun { Sun }
 import ../world/terrain { Terrain }
 import ./samples { standing, sun_ahead }
 
@@ -17,4 +18,18 @@ expect has_tip_at(Lie { fault: :outline, amount: 60 }, vec2(0, -36))
 test "a false outline resizes the feature by its amount" (amount: Amount) {
   honest = Caster { figure: standing(:ox, 0, 0), sun: sun_ahead }
   expect Lie { fault: :outline, amount }.falsify(honest).figure.feature_size == 100 + amount
+}
+
+test "under any camp's sun, a tip moves by the degrees or the percent that's stated" (
+  amount: Amount,
+  turn: u8,
+  lowness: u8,
+) {
+  sun = Sun { bearing: Int(turn) * 2 - 255, reach: 450 + Int(lowness) / 4 }
+  honest = Caster { figure: standing(:banner_mast, 0, 0), sun }
+  truth = honest.tip(Terrain.level()).point.xy()
+  turned = Lie { fault: :direction, amount }.falsify(honest).tip(Terrain.level()).point.xy()
+  expect (turned - truth.rotate(direction(-F32(amount).to_radians()))).length() < 0.02
+  stretched = Lie { fault: :length, amount }.falsify(honest).tip(Terrain.level()).point.xy()
+  expect (stretched - truth * (1 + F32(amount) / 100)).length() < truth.length() * 0.0025
 }
