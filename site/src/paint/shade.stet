@@ -29,7 +29,6 @@ pub fn Shade.new(terrain: Terrain, casters: [Caster], painted: Tile) -> Shade {
   area = painted.grown(1)
   var shade = Shade { area, samples: List.filled(area.area(), u8(0)) }
   for done, caster in casters {
-    invariant shade.area == area
     invariant every x in area.left..area.right {
       every y in area.top..area.bottom {
         every bit in 0..4 {
