@@ -15,34 +15,61 @@ The picture can be zoomed, which a phone will need.
 
     stet run --watch    # serves the page, and needs Node 22.15 or later
     stet test           # the page's tests need Chromium
+    stet test --scripts # adds test/failing_workers.py, which needs Python 3 too
     stet prove
 
 It's written in Stet, whose pages are experimental. It has been tried only in Chromium.
 
 ## The rules, and how they're kept
 
+The proofs are about the rules and the painter's mask. They don't cover the floating-point geometry
+or what the page shows, and they say nothing of a call that panics or never ends.
+
 **Exactly one shadow is false.** It's proved that in a scene's list of shadows to cast, every entry
-but the liar's is its own figure under the camp's sun, and that the liar's differs in just the one
-way that its lie names. A camp has only one terrain. That the lie has the size that's reported, and
-that the list is painted correctly, are only tested.
+but the liar's is its own figure under the camp's sun. The liar's differs in just the one way that
+its lie names, and by the stated amount, with a length rounded by less than a quarter of a percent.
+That relies on a low sun and unaltered figures, which are checked as a camp is made. A camp has only
+one terrain. It's only tested that a tip or a part then moves that far, and that the canvas shows
+this list. That test reads pixels round every shadow's edge, for each kind of lie among nine figures.
 
 **A scene is accepted only when the altered part is visible.** This is checked for every scene as
 it's made, and it's proved that no scene exists that didn't pass. The lie has to change at least 400
 square units of the 1600 by 1000 picture. Ground doesn't count if it's out of frame, dimly lit, in
-another shadow, or behind a hill, a figure or a figure's number. The measuring is done by sampling,
-and is only tested, partly against painted pixels. So is the fact that the search finds a scene.
+another shadow, or behind a hill, a figure or a figure's number. The measuring is an estimate by
+sampling, and is only tested. It's compared with painted pixels for the subtlest lies in every land,
+and for scenes that only just pass. It's also only tested that the search finds a scene, which is
+tried for every lie that a journey can serve.
 
-**False shadows have the same color and softness as true ones.** The painter isn't told who the liar
-is, and merges all shadows into one mask before it softens or colors them. This is tested on pixels,
-and isn't proved.
+**False shadows have the same color and softness as true ones.** It's proved that the painter merges
+all shadows into one mask, which is dark just where at least one of them was found to fall, and that
+two sets of shadows with the same mask give the same pixels. Finding where a shadow falls, and
+blurring and coloring the mask, are only tested. True shadows and each kind of false one are compared
+with one slow model, pixel by pixel, on rolling ground.
 
 **The lines tell the truth.** Every honest line meets the sun, and a false direction's or length's
 misses it. A false outline keeps its tip, so its line meets the sun too, and the true shadow is
-traced to show the difference. This is only tested.
+traced to show the difference. The miss is checked for every scene as it's made, and it's proved that
+no scene exists that didn't pass. It's also proved that in the replay's lists of shadows the honest
+ones never change, and that the false one starts as the lie, stays between the two, and ends as the
+truth. Measuring the miss, that the other lines meet the sun, and all of the drawing are only tested.
 
-**The record is right.** It's proved that a camp takes one verdict, that traveling on neither skips
-a camp nor changes a verdict, and that "largest escaped" and "smallest caught" are exactly that for
-the verdicts given. That the page records the right verdict, and shows those figures, is only tested.
+**The record is right.** It's proved that:
+
+- A camp takes one verdict, which has the lie and the liar of the scene that its plan gives. A verdict
+  on any other camp is ignored.
+- No move changes a journey's seed, alters an earlier verdict or gives back a sunline. Only a verdict
+  adds to the record, and only drawing a sunline spends one, of at most five.
+- Traveling on needs a verdict, and leads to the very next camp, or after the last to the logbook.
+- "Largest escaped" and "smallest caught" are exactly that for the verdicts given.
+
+It's only tested that the page passes on the figure that was picked, keeps the journey over a reload,
+and shows the right words and figures. A saved journey is checked for its form as it's loaded, but its
+verdicts are taken on trust.
+
+**A camp doesn't get stuck.** If 300 camps have no room for a lie, the search goes on with one figure
+fewer, down to three. If even that failed, the page would report an error and not search again, which
+no test can make it do. A worker that can't be loaded is tried again every three seconds, for the camp
+and for the replay. This is only tested, the workers by a script that plays the built site.
 
 ## Choices that the brief left open
 
@@ -54,13 +81,13 @@ the verdicts given. That the page records the right verdict, and shows those fig
 
 ## The code
 
-It's all in site/src.
+It's all in site/src, apart from that script.
 
 | Folder | What it holds |
 |-|-|
 | world | The sun, the camera, the terrain, and casting a ray at a figure |
 | models | The wagons, masts and animals |
-| rules | Camps, lies, scenes and journeys. Begin with scene.stet |
+| rules | Camps, lies, scenes, puzzles and journeys. Begin with scene.stet |
 | paint | Turns a camp into the canvas's pixels, as Wasm in workers |
 | state | The session, the painting that's under way, the replay and the keys |
 | views | What the page shows |
