@@ -67,9 +67,9 @@ and shows the right words and figures. A saved journey is checked for its form a
 verdicts are taken on trust.
 
 **A camp doesn't get stuck.** If 300 camps have no room for a lie, the search goes on with one figure
-fewer, down to three. If even that failed, the page would report an error and not search again, which
-no test can make it do. A worker that can't be loaded is tried again every three seconds, for the camp
-and for the replay. This is only tested, the workers by a script that plays the built site.
+fewer, down to three. If even that failed, the page would report an error and not search again, and no
+test reaches that error. A worker that can't be loaded is tried again every three seconds, for the camp
+and for the replay. The rest is only tested, the workers by a script that plays the built site.
 
 ## Choices that the brief left open
 
