@@ -1,0 +1,53 @@
+// Checks where the shadows of accepted scenes fall, by trying all of the ground in the picture.
+import shading { Vec3 }
+import ../world/profile { Profile }
+import ../world/shadow { Caster, Shadow }
+import ../world/terrain { Terrain }
+import ./plan { Level, Plan }
+import ./scene { Scene }
+
+fn ground_in_view(terrain: Terrain) -> List<Vec3> {
+  var ground = List<Vec3>()
+  for column in 0..1600 by 4 {
+    profile = Profile(terrain, F32(column))
+    for row in 450..1000 by 4 {
+      if profile.at(F32(row)) is some(spot) { ground.push(spot.point) }
+    }
+  }
+
+  ground
+}
+
+fn shaded(ground: [Vec3], caster: Caster) -> List<Vec3> {
+  shadow = Shadow(caster)
+  points = ground.filter(point => shadow.covers(point))
+  expect not points.is_empty()
+  points
+}
+
+// Follows the light back from a point toward the figure. The ground in view is only found to
+// within a few centimeters.
+fn is_behind_a_hill(terrain: Terrain, caster: Caster, point: Vec3) -> Bool {
+  meters = (point - caster.figure.foot.point).length().to_int_clamped(0, 100)
+  for meter in 1..meters - 3 {
+    passed = point + caster.sun.direction() * F32(meter)
+    if passed.z < terrain.spot(passed.xy()).point.z - 0.03 { return true }
+  }
+
+  false
+}
+
+fn goes_through_a_hill(ground: [Vec3], scene: Scene) -> Bool {
+  told = scene.casters()[scene.liar]
+  shaded(ground, told).any(point => is_behind_a_hill(scene.camp.terrain, told, point))
+}
+
+fn served(seed: Int, stop: Size, level: Level) -> Scene {
+  Plan(seed, stop, level).scene() else panic("no scene was found")
+}
+
+test "a shadow that's too long doesn't come out again beyond the hill where it ends" {
+  (seed, stop) = each((521, 4), (949, 3))
+  scene = served(seed, stop, 0)
+  expect not goes_through_a_hill(ground_in_view(scene.camp.terrain), scene)
+}
