@@ -3,7 +3,9 @@ import shading { Vec3 }
 import ../world/profile { Profile }
 import ../world/shadow { Caster, Shadow }
 import ../world/terrain { Terrain }
-import ./plan { Level, Plan }
+import ./camp { Camp }
+import ./lie { Fault, Lie }
+import ./plan { Level, Plan, lie_size }
 import ./scene { Scene }
 
 fn ground_in_view(terrain: Terrain) -> List<Vec3> {
@@ -50,4 +52,26 @@ test "a shadow that's too long doesn't come out again beyond the hill where it e
   (seed, stop) = each((521, 4), (949, 3))
   scene = served(seed, stop, 0)
   expect not goes_through_a_hill(ground_in_view(scene.camp.terrain), scene)
+}
+
+// The boldest lies of one kind, told by each of a camp's figures that's allowed to.
+fn bold_scenes(camp: Camp, fault: Fault) -> List<Scene> {
+  var scenes = List<Scene>()
+  for liar in 0..camp.figures.size {
+    for sign in [-1, 1] {
+      lie = Lie { fault, amount: sign * lie_size(fault, 0) }
+      if Scene.accept(camp, liar, lie) is some(scene) { scenes.push(scene) }
+    }
+  }
+
+  scenes
+}
+
+test "a false shadow lies only on ground that its light would have reached" {
+  set_time_limit(120s)
+  camp = served(each(0..40), 0, 0).camp
+  (ground, scenes) =
+    (ground_in_view(camp.terrain), Fault.all.flat_map(fault => bold_scenes(camp, fault)))
+  expect not scenes.is_empty()
+  for scene in scenes { expect not goes_through_a_hill(ground, scene) }
 }
