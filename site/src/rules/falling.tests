@@ -49,8 +49,8 @@ fn served(seed: Int, stop: Size, level: Level) -> Scene {
 }
 
 test "a shadow that's too long doesn't come out again beyond the hill where it ends" {
-  (seed, stop) = each((521, 4), (949, 3))
-  scene = served(seed, stop, 0)
+  (seed, stop, level) = each((521, 4, 0), (949, 3, 0), (906, 1, 1), (977, 1, 0))
+  scene = served(seed, stop, level)
   expect not goes_through_a_hill(ground_in_view(scene.camp.terrain), scene)
 }
 

@@ -95,12 +95,13 @@ fn is_exposed_by_its_line(camp: Camp, told: Caster, lie: Lie) -> Bool {
   lie.fault == :outline or (line.miss() > least_miss and line.stray() > least_stray)
 }
 
-// A false shadow is laid out as strictly as the others, or its untidiness would give it away.
+// A false shadow is laid out as strictly as the others, or its untidiness would give it away. The
+// hills were made for the camp's sun, so they may be too steep for a lie's.
 fn blends_in(camp: Camp, liar: Size, told: Caster) -> Bool {
   plot = Plot(told, camp.terrain)
   for i, other in camp.honest_casters() {
     if i != liar and not plot.is_clear_of(Plot(other, camp.terrain)) { return false }
   }
 
-  plot.is_legible(camp.terrain, camp.sun)
+  plot.is_legible(camp.terrain, camp.sun) and told.falls_once(camp.terrain)
 }

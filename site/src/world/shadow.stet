@@ -39,8 +39,34 @@ pub fn Shadow.new(caster: Caster) -> Shadow {
   Shadow { to_sun, across, up, outline }
 }
 
-// Whether the figure stands between a point and the sun.
+// Whether the figure stands between a point and the sun, even if a hill does too.
 pub fn Shadow.covers(self, point: Vec3) -> Bool {
-  at = vec2(point.dot(@across), point.dot(@up))
+  at = @seen_from_sun(point)
   @outline.bounds.has(at) and @outline.surface(at, Ray { from: point, along: @to_sun }) is not none
+}
+
+fn Shadow.seen_from_sun(self, point: Vec3) -> Vec2 { vec2(point.dot(@across), point.dot(@up)) }
+
+// In meters. No shadow is longer, or reaches farther to either side of its figure's foot.
+const most_length = 100
+const most_spread = 6
+
+// Whether all of the ground that lies behind the figure faces its sun. If any doesn't, the shadow
+// goes through a hill and comes out on the other side.
+pub fn Caster.falls_once(self, terrain: Terrain) -> Bool {
+  (shadow, heading) = (Shadow(self), @sun.heading())
+
+  // The ground is tried along lines half a meter apart, and the margin takes in one on each side.
+  hidden = shadow.outline.bounds.grown(0.5)
+  for line in -2 * most_spread..=2 * most_spread {
+    start = @figure.foot.point.xy() + heading.perpendicular() * (F32(line) / 2)
+    for behind in 0..most_length {
+      spot = terrain.spot(start - heading * F32(behind))
+      if hidden.has(shadow.seen_from_sun(spot.point)) and spot.sunlight(shadow.to_sun) <= 0 {
+        return false
+      }
+    }
+  }
+
+  true
 }
