@@ -75,3 +75,18 @@ test "a false shadow lies only on ground that its light would have reached" {
   expect not scenes.is_empty()
   for scene in scenes { expect not goes_through_a_hill(ground, scene) }
 }
+
+// How many meters a shadow runs on past the point from which its construction line is drawn.
+fn overrun(ground: [Vec3], terrain: Terrain, caster: Caster) -> F32 {
+  tip = caster.tip(terrain).point
+  beyond = shaded(ground, caster).map(point => (tip - point).xy().dot(caster.sun.heading()))
+  beyond.max() else panic("a shadow falls somewhere")
+}
+
+// In the first, an honest wagon's hood outran its pole. In the second, a false hood did.
+test "a wagon's shadow ends where its line begins, though the ground falls away beside it" {
+  (seed, stop, level) = each((24, 3, 3), (543, 6, 3))
+  scene = served(seed, stop, level)
+  ground = ground_in_view(scene.camp.terrain)
+  for caster in scene.casters() { expect overrun(ground, scene.camp.terrain, caster) < 1 }
+}
