@@ -90,3 +90,13 @@ test "a wagon's shadow ends where its line begins, though the ground falls away 
   ground = ground_in_view(scene.camp.terrain)
   for caster in scene.casters() { expect overrun(ground, scene.camp.terrain, caster) < 1 }
 }
+
+test "no shadow, true or false, runs on past the point where its line begins" {
+  set_time_limit(120s)
+  camp = served(each(0..40), 0, 0).camp
+  ground = ground_in_view(camp.terrain)
+  scenes = Fault.all.flat_map(fault => bold_scenes(camp, fault))
+  for caster in camp.honest_casters() + scenes.map(scene => scene.casters()[scene.liar]) {
+    expect overrun(ground, camp.terrain, caster) < 1
+  }
+}
