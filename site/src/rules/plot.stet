@@ -19,11 +19,12 @@ const least_breadth: F32 = 1.5
 const least_mean_breadth: F32 = 4.5
 
 // `breadths` says how wide a meter of the shadow is drawn, at each step along its spine.
-pub type Plot { body: Bounds, spine: List<Spot>, tip: Spot, breadths: List<F32> }
+pub type Plot { caster: Caster, body: Bounds, spine: List<Spot>, tip: Spot, breadths: List<F32> }
 
 pub fn Plot.new(caster: Caster, terrain: Terrain) -> Plot {
   (body, spine) = (Body(caster.figure), caster.spine(terrain))
   Plot {
+    caster,
     body: body.bounds().grown(8).joined(body.label()),
     breadths: List.filled_by(spine.size - 1, i => breadth(terrain, spine[i], spine[i + 1])),
     spine,
@@ -38,7 +39,7 @@ fn breadth(terrain: Terrain, from: Spot, to: Spot) -> F32 {
   (drawn_at(to) - drawn_at(from)).normalize_or_zero().cross(drawn_at(beside) - drawn_at(from))
 }
 
-// Whether the figure and its shadow can be made out, from foot to tip.
+// Whether the figure and its shadow can be made out, from its foot to a tip that's really its end.
 pub fn Plot.is_legible(self, terrain: Terrain, sun: Sun) -> Bool {
   stage.has(@body.low)
     and stage.has(@body.high)
@@ -48,6 +49,7 @@ pub fn Plot.is_legible(self, terrain: Terrain, sun: Sun) -> Bool {
     and @tip.sunlight(sun.direction()) >= least_sunlight
     and is_in_sight(terrain, @spine[0])
     and is_in_sight(terrain, @tip)
+    and @caster.ends_at_tip(terrain)
 }
 
 pub fn Plot.is_clear_of(self, other: Plot) -> Bool {

@@ -11,6 +11,7 @@ import ./terrain { Spot, Terrain }
 // All that a shadow depends on, apart from the ground.
 pub data Caster { figure: Figure, sun: Sun }
 
+// Where the shadow of the figure's peak falls. `ends_at_tip` says whether the shadow stops there.
 pub fn Caster.tip(self, terrain: Terrain) -> Spot { terrain.landing(@figure.peak(), @sun) }
 
 const spine_steps = 16
@@ -47,7 +48,7 @@ pub fn Shadow.covers(self, point: Vec3) -> Bool {
 
 fn Shadow.seen_from_sun(self, point: Vec3) -> Vec2 { vec2(point.dot(@across), point.dot(@up)) }
 
-// In meters. No shadow is longer, or reaches farther to either side of its figure's foot.
+// In meters. No shadow is longer, or reaches farther to either side of its foot or its tip.
 const most_length = 100
 const most_spread = 6
 
@@ -66,6 +67,19 @@ pub fn Caster.falls_once(self, terrain: Terrain) -> Bool {
         return false
       }
     }
+  }
+
+  true
+}
+
+// Whether no part of the shadow lies half a meter past its tip. Where the ground falls away to one
+// side, a hood or a hump can cast a longer shadow than the peak does.
+pub fn Caster.ends_at_tip(self, terrain: Terrain) -> Bool {
+  (shadow, heading) = (Shadow(self), @sun.heading())
+  past_tip = @tip(terrain).point.xy() - heading * 0.5
+  for step in -20 * most_spread..=20 * most_spread {
+    spot = terrain.spot(past_tip + heading.perpendicular() * (F32(step) / 20))
+    if shadow.covers(spot.point) { return false }
   }
 
   true
