@@ -74,3 +74,9 @@ test "the smallest false outline that each figure is allowed can be seen" {
     return
   }
 }
+
+test "a lie that only adds or takes a sliver still changes the least area" {
+  set_time_limit(120s)
+  scene = Plan(each(1271, 1051), 7, 7).scene() else panic("no scene was found")
+  expect changed_pixels(scene, :violet_heath) >= least_pixels
+}
