@@ -7,6 +7,7 @@ import ../rules/scene { Scene }
 import ../world/silhouette { Body }
 import ./land { Land }
 import ./pixels { painted, red }
+import ./shade { Shade }
 import ./tile { point_of, whole_canvas }
 
 // Four hundred square units are nine hundred pixels.
@@ -79,4 +80,26 @@ test "a lie that only adds or takes a sliver still changes the least area" {
   set_time_limit(120s)
   scene = Plan(each(1271, 1051), 7, 7).scene() else panic("no scene was found")
   expect changed_pixels(scene, :violet_heath) >= least_pixels
+}
+
+// The area in square units where the painter's mask differs, whether or not it can be seen.
+fn changed_area(scene: Scene) -> F32 {
+  (terrain, told) = (scene.camp.terrain, scene.casters()[scene.liar])
+  honest = scene.camp.honest_casters()[scene.liar]
+  tile = whole_canvas.within(told.extent(terrain).joined(honest.extent(terrain)))
+  masks = [[told], [honest]].map(casters => Shade(terrain, casters, tile))
+  both = Shade(terrain, [told, honest], tile)
+  var pixels: F32 = 0
+  for y in tile.top..tile.bottom {
+    for x in tile.left..tile.right { pixels += masks.sum(mask => both.at(x, y) - mask.at(x, y)) }
+  }
+
+  pixels / 2.25
+}
+
+test "a lie is never credited with more area than the painter changes, to within 3%" {
+  set_time_limit(120s)
+  lie = Lie { fault: :outline, amount: each(-1, 1) * lie_size(:outline, hardest_level) }
+  scene = Plan { ..Plan(each(0..30), 0, 0), lie }.scene() else panic("no scene was found")
+  expect F32(measured(scene)) <= changed_area(scene) * 1.03
 }
