@@ -2,7 +2,7 @@
 import random
 import ../rules/evidence { visible_change }
 import ../rules/lie { Fault, Lie }
-import ../rules/plan { Plan, hardest_level, lie_size }
+import ../rules/plan { Level, Plan, hardest_level, lie_size }
 import ../rules/scene { Scene }
 import ../world/silhouette { Body }
 import ./land { Land }
@@ -36,8 +36,8 @@ fn measured(scene: Scene) -> Int {
   visible_change(scene.camp, scene.liar, scene.casters()[scene.liar])
 }
 
-fn subtlest_scene(seed: Int, stop: Size) -> Scene {
-  Plan(seed, stop, hardest_level).scene() else panic("no scene was found")
+fn subtlest_scene(seed: Int, stop: Size, level: Level = hardest_level) -> Scene {
+  Plan(seed, stop, level).scene() else panic("no scene was found")
 }
 
 test "an accepted lie plainly changes the painted picture" {
@@ -57,11 +57,11 @@ test "the subtlest lies that a journey serves can be seen among nine figures, in
   expect scene.camp.figures.size == 9 and changed_pixels(scene, land) >= least_pixels
 }
 
-// Of the subtlest outlines in 3,000 journeys, these changed the fewest pixels.
+// Of the subtle outlines in 10,000 journeys, these are among those that changed the fewest pixels.
 test "a served scene that only just passes can be seen, in every land" {
   set_time_limit(120s)
-  (seed, stop) = each((2068, 9), (448, 11), (1052, 11), (339, 8))
-  scene = subtlest_scene(seed, stop)
+  (seed, stop) = each((5026, 7), (1557, 7), (4344, 11), (5180, 11))
+  scene = subtlest_scene(seed, stop, level: min(stop, hardest_level))
   expect measured(scene) < 420 and changed_pixels(scene, each(Land.all)) >= least_pixels
 }
 
@@ -76,10 +76,11 @@ test "the smallest false outline that each figure is allowed can be seen" {
   }
 }
 
-test "a lie that only adds or takes a sliver still changes the least area" {
+test "a plan whose search meets a mere sliver of a lie serves one that can be seen" {
   set_time_limit(120s)
-  scene = Plan(each(1271, 1051), 7, 7).scene() else panic("no scene was found")
-  expect changed_pixels(scene, :violet_heath) >= least_pixels
+  (seed, stop) = each((1271, 7), (1051, 7), (2068, 9), (448, 11), (1052, 11), (339, 8))
+  scene = subtlest_scene(seed, stop, level: min(stop, hardest_level))
+  expect changed_pixels(scene, each(Land.all)) >= least_pixels
 }
 
 // The area in square units where the painter's mask differs, whether or not it can be seen.

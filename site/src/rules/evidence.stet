@@ -8,11 +8,10 @@ import ../world/terrain { Spot }
 import ./camp { Camp }
 import ./plot { least_sunlight }
 
-const spacing = 3
-
 // The area of the picture, in square units, that looks different when one figure casts `told` in
 // place of its honest shadow. Ground doesn't count if it's outside the picture, behind a hill, a
-// figure or a label, dimly lit, or in another shadow.
+// figure or a label, dimly lit, or in another shadow. Every unit is tried, since a coarser grid
+// overcounts the slivers that a subtle outline makes.
 pub fn visible_change(camp: Camp, liar: Size, told: Caster) -> Int {
   honest = camp.honest_casters()
   shadows = honest.map(caster => Shadow(caster))
@@ -30,7 +29,7 @@ pub fn visible_change(camp: Camp, liar: Size, told: Caster) -> Int {
       if false_shadow.covers(spot.point) == shadows[liar].covers(spot.point) { continue }
       if spot.sunlight(camp.sun.direction()) < least_sunlight { continue }
       if is_shaded_by_another(shadows, liar, spot) or is_covered(bodies, point) { continue }
-      area += spacing * spacing
+      area += 1
     }
   }
 
@@ -49,10 +48,9 @@ fn is_covered(bodies: [Body], point: Vec2) -> Bool {
   bodies.any(body => body.label().has(point) or body.surface(point) is not none)
 }
 
-// The range of sampling cells between two coordinates, leaving out any beyond the picture's edges.
+// The range of square units between two coordinates, leaving out any beyond the picture's edges.
 fn cells(low: F32, high: F32, limit: Size) -> (Int, Int) {
-  count = limit / spacing
-  ((low / spacing).to_int_clamped(0, count), (high / spacing + 1).to_int_clamped(0, count))
+  (low.to_int_clamped(0, limit), (high + 1).to_int_clamped(0, limit))
 }
 
-fn middle_of(cell: Int) -> F32 { (F32(cell) + 0.5) * spacing }
+fn middle_of(cell: Int) -> F32 { F32(cell) + 0.5 }
