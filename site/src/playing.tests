@@ -40,7 +40,7 @@ pub fn on_canvas(tab: BrowserTab, point: Vec2) -> (F64, F64) {
 
 pub fn click_at(tab: BrowserTab, point: Vec2) {
   (x, y) = on_canvas(tab, point)
-  tab.point_at(css("canvas"), x, y)
+  tab.point_at(css(".camp"), x, y)
   tab.pointer_down()
   tab.pointer_up()
   wait(1s)
@@ -51,8 +51,8 @@ pub fn past(fault: Fault, amount: Amount, accused: Size?) -> Verdict {
   Verdict { lie: Lie { fault, amount }, kind: :ox, liar: 0, accused }
 }
 
-pub fn resume_after(verdicts: List<Verdict>) -> BrowserTab {
-  resume(`{"seed": 1, "verdicts": ` + json.encode(verdicts) + `}`)
+pub fn resume_after(verdicts: List<Verdict>, seed: Int = 1) -> BrowserTab {
+  resume(`{"seed": ` + "{seed}" + `, "verdicts": ` + json.encode(verdicts) + `}`)
 }
 
 // After nine catches, this journey's camps have nine figures and the subtlest lies:

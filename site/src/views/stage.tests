@@ -1,6 +1,7 @@
-import test_tabs { css, wait }
+import test_tabs { BrowserTab, css, wait }
 import ../playing {
-  click_at, first_scene, fresh_journey, late_scene, on_canvas, resume, resume_late,
+  click_at, first_scene, fresh_journey, late_scene, on_canvas, past, resume, resume_after,
+  resume_late,
 }
 
 with test_tabs
@@ -20,6 +21,20 @@ test "a click on a shadow picks its figure, whether or not the view is zoomed" {
   central = bases.find_last_where(at => 420 < at.x < 1180 and at.y < 740) else panic("none shows")
   click_at(tab, bases[central])
   expect central > 0 and tab.texts(css(".marker[aria-pressed=true]")) == ["{central + 1}"]
+}
+
+// In this camp the shadow of number 4 passes behind the chimney of number 3.
+fn resume_crowded() -> BrowserTab {
+  resume_after(List.filled(5, past(:length, 60, none)) + [past(:length, 60, 0)], seed: 310)
+}
+
+test "a click on a shadow that passes close by another figure picks the shadow's own" {
+  set_time_limit(120s)
+  tab = resume_crowded()
+  click_at(tab, vec2(1016, 647))
+  expect tab.is_enabled("Accuse the covered wagon")
+  click_at(tab, vec2(1000, 647))
+  expect tab.is_enabled("Accuse the house wagon")
 }
 
 // Ground under a label isn't counted as visible, which is only right if the number is drawn there.
