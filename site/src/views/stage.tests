@@ -1,8 +1,12 @@
+import shading { Vec2 }
 import test_tabs { BrowserTab, css, wait }
 import ../playing {
   click_at, first_scene, fresh_journey, late_scene, on_canvas, past, resume, resume_after,
   resume_late,
 }
+import ../rules/plan { Plan }
+import ../world/profile { ground_at }
+import ../world/shadow { Shadow }
 
 with test_tabs
 
@@ -35,6 +39,35 @@ test "a click on a shadow that passes close by another figure picks the shadow's
   expect tab.is_enabled("Accuse the covered wagon")
   click_at(tab, vec2(1000, 647))
   expect tab.is_enabled("Accuse the house wagon")
+}
+
+// The figure that's painted at a point, or else the one whose shadow is.
+fn owner_of(scene: Scene, point: Vec2) -> Size? {
+  spot = try ground_at(scene.camp.terrain, point)
+  scene.camp.figures.find_where(figure => Body(figure).surface(point) is not none)
+    else try scene.casters().find_where(caster => Shadow(caster).covers(spot.point))
+}
+
+test "a click on any part of a figure or a shadow picks its owner" {
+  set_time_limit(180s)
+  (tab, scene) = (resume_crowded(), Plan(310, 6, 1).scene() else panic("no scene was found"))
+  var clicks = 0
+  for x in 440..1500 by 24 {
+    for y in 490..940 by 32 {
+      point = vec2(F32(x), F32(y))
+      owner = owner_of(scene, point) else continue
+
+      // A click is only as exact as a pixel of the screen.
+      around = [vec2(-2, -2), vec2(-2, 2), vec2(2, -2), vec2(2, 2)]
+      if around.any(offset => owner_of(scene, point + offset) != owner) { continue }
+      tab.press(if owner == 0 { "2" } else { "1" })
+      click_at(tab, point)
+      expect tab.texts(css(".marker[aria-pressed=true]")) == ["{owner + 1}"]
+      clicks += 1
+    }
+  }
+
+  expect clicks > 40
 }
 
 // Ground under a label isn't counted as visible, which is only right if the number is drawn there.
