@@ -1,13 +1,14 @@
 // The picture of the camp, and all that's laid over it.
 import browser
-import shading { vec2 }
+import shading { Vec2, vec2 }
 import extra/zoomable { Zoom, Zoomable }
 import ../paint/tile { pixels_across, pixels_down }
-import ../rules/picking { shadow_at }
+import ../rules/picking { shadow_at, shadow_beside }
 import ../rules/scene { Scene }
 import ../state/replay
 import ../state/session
 import ../state/studio { Painting }
+import ../world/bounds { Bounds }
 import ../world/camera
 import ../world/figure { Figure }
 import ../world/silhouette { Body }
@@ -69,7 +70,7 @@ view Camp(painting: Painting) {
     </div>
     <Lines scene={painting.puzzle.scene} true_outline={painting.outline}/>
     for i, figure in painting.puzzle.scene.camp.figures key i {
-      <Marker index={i} figure={figure}/>
+      <Marker scene={painting.puzzle.scene} index={i} figure={figure}/>
     }
   </div>
 }
@@ -91,16 +92,29 @@ fn show(canvas: HTMLCanvasElement, painting: Painting) {
 }
 
 fn pick_shadow(scene: Scene, event: PointerEvent) {
-  point =
-    vec2(F32(event.x / event.width) * camera.width, F32(event.y / event.height) * camera.height)
+  point = point_within(Bounds { low: vec2(0, 0), high: vec2(camera.width, camera.height) }, event)
   if shadow_at(scene.camp.terrain, scene.casters(), point) is some(figure) {
     session.choose(figure)
   }
 }
 
+// The point of the picture that was clicked, in an element that covers this part of it.
+fn point_within(part: Bounds, click: PointerEvent) -> Vec2 {
+  size = part.high - part.low
+  part.low + vec2(F32(click.x / click.width) * size.x, F32(click.y / click.height) * size.y)
+}
+
 // A button lies over each figure, for the pointer and the keyboard alike.
-view Marker(index: Size, figure: Figure) {
+view Marker(scene: Scene, index: Size, figure: Figure) {
   live bounds = Body(figure).bounds().grown(4)
+
+  // The button is a box, so another figure's shadow may show through it. A key's click, or one on
+  // the number, always means this figure.
+  fn meant_by(click: PointerEvent) -> Size {
+    if click.click_count == 0 or not click.target_is_self { return index }
+    point = point_within(@bounds, click)
+    shadow_beside(figure, scene.camp.terrain, scene.casters(), point) else index
+  }
 
   <button
     class="plain marker"
@@ -113,7 +127,7 @@ view Marker(index: Size, figure: Figure) {
     style.top="{@bounds.low.y * 100 / camera.height}%"
     style.width="{(@bounds.high.x - @bounds.low.x) * 100 / camera.width}%"
     style.height="{(@bounds.high.y - @bounds.low.y) * 100 / camera.height}%"
-    on.click={session.choose(index)}
+    on.click={session.choose(meant_by(event))}
   >
     <span>{index + 1}</span>
   </button>

@@ -39,6 +39,11 @@ test "a click on a shadow that passes close by another figure picks the shadow's
   expect tab.is_enabled("Accuse the covered wagon")
   click_at(tab, vec2(1000, 647))
   expect tab.is_enabled("Accuse the house wagon")
+
+  // The keyboard still picks the figure whose button it's on.
+  tab.press("1")
+  tab.press_in("3: house wagon", "enter")
+  expect tab.is_enabled("Accuse the house wagon")
 }
 
 // The figure that's painted at a point, or else the one whose shadow is.
