@@ -1,7 +1,7 @@
 import shading { Vec2 }
 import test_tabs { BrowserTab, css, wait }
 import ../playing {
-  click_at, first_scene, fresh_journey, late_scene, on_canvas, past, resume, resume_after,
+  accuse, click_at, first_scene, fresh_journey, late_scene, on_canvas, past, resume, resume_after,
   resume_late,
 }
 import ../rules/plan { Plan }
@@ -92,4 +92,18 @@ test "each number stays within the room that's kept for it, on a desk and on a p
       expect top <= y and y + number.height <= bottom
     }
   }
+}
+
+// The picture's top edge may be a fraction of a pixel out, since a page scrolls by whole ones.
+fn shows_whole_picture(tab: BrowserTab, window_height: Int) -> Bool {
+  picture = tab.bounding_box(css("canvas"))
+  picture.y > -1 and picture.y + picture.height < F64(window_height) + 1
+}
+
+test "on a phone that's held sideways, a verdict leaves the lines in view" {
+  set_time_limit(120s)
+  tab = resume(fresh_journey)
+  tab.resize(667, 375)
+  accuse(tab, 1)
+  expect shows_whole_picture(tab, 375) and tab.is_focused("Travel on")
 }
