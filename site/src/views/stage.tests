@@ -2,7 +2,7 @@ import shading { Vec2 }
 import test_tabs { BrowserTab, css, wait }
 import ../playing {
   accuse, click_at, first_scene, fresh_journey, late_scene, on_canvas, past, resume, resume_after,
-  resume_late,
+  resume_late, travel_on,
 }
 import ../rules/plan { Plan }
 import ../world/profile { ground_at }
@@ -106,4 +106,19 @@ test "on a phone that's held sideways, a verdict leaves the lines in view" {
   tab.resize(667, 375)
   accuse(tab, 1)
   expect shows_whole_picture(tab, 375) and tab.is_focused("Travel on")
+}
+
+test "whatever the window, the whole picture is in view after each move that changes it" {
+  set_time_limit(180s)
+  (width, height) = each((320, 480), (568, 360), (740, 340), (1280, 420))
+  tab = resume(fresh_journey)
+  tab.resize(width, height)
+  tab.click("I can't find it")
+  wait(1s)
+  expect shows_whole_picture(tab, height)
+  tab.reload()
+  wait(1s)
+  expect shows_whole_picture(tab, height) and tab.is_visible("Travel on")
+  travel_on(tab)
+  expect shows_whole_picture(tab, height) and tab.is_visible("The White Pan")
 }
