@@ -18,14 +18,17 @@ import ./words
 pub view Stage() {
   var zoom = Zoom.new()
 
-  // The construction lines run to the sun, so a verdict needs the whole picture.
-  task zoom_out {
-    restart on session.current.phase()
+  // A new camp needs the whole picture, and so does a verdict, whose lines run to the sun. In a
+  // short window, the page will have scrolled down to one of the panel's buttons.
+  task show_whole_picture {
+    restart on session.current.phase(), studio.painting?.puzzle.plan
 
     @zoom = Zoom.new()
+    await next_draw()
+    Window.scroll_into_view("stage")
   }
 
-  <div class="stage">
+  <div class="stage" id="stage">
     if studio.painting is some(painting) {
       <Zoomable key={painting.puzzle.plan} label="The camp" most={4.0} zoom={edit @zoom}>
         <Camp painting={painting}/>
