@@ -15,7 +15,7 @@ The picture can be zoomed, which a phone will need.
 
     stet run --watch    # serves the page, and needs Node 22.15 or later
     stet test           # the page's tests need Chromium
-    stet test --scripts # adds test/failing_workers.py, which needs Python 3 too
+    stet test --scripts # adds test/failing_browser.py, which needs Python 3 too
     stet prove
 
 It's written in Stet, whose pages are experimental. It has been tried only in Chromium.

@@ -1,7 +1,7 @@
 #!/usr/bin/env python3
-"""Plays the built site in Chromium, makes its workers fail for a while, and sees that it recovers.
+"""Plays the built site in Chromium, makes parts of the browser fail, and sees that it recovers.
 
-Stet's page tests have no real workers, so only this can show what happens when one fails to load.
+Stet's page tests have no real workers, and can't make the browser lose what a canvas holds.
 """
 import http.server
 import json
@@ -152,6 +152,41 @@ def replay_recovers(browser, address):
     tab.close()
 
 
+# `fingerprint` is null while any of the canvas is blank. It reads a copy, since a browser may move a
+# canvas that's often read out of its graphics process.
+WATCH_THE_CANVAS = """
+window.restores = 0;
+addEventListener("contextrestored", () => restores++, true);
+window.fingerprint = () => {
+  const canvas = document.querySelector("canvas");
+  if (!canvas) return null;
+  const pen = new OffscreenCanvas(canvas.width, canvas.height).getContext("2d");
+  pen.drawImage(canvas, 0, 0);
+  const pixels = new Uint32Array(pen.getImageData(0, 0, canvas.width, canvas.height).data.buffer);
+  return pixels.includes(0) ? null : pixels.reduce((sum, pixel) => (sum * 31 + pixel) % 1e9, 1) + 1;
+};
+"""
+
+
+def survives_a_graphics_crash(tab):
+    tab.wait_until("fingerprint()")
+    picture, restores = tab.run("fingerprint()"), tab.run("restores")
+    tab.browser.call("Browser.crashGpuProcess")
+    tab.wait_until(f"restores > {restores}")
+    tab.wait_until(f"fingerprint() == {picture}")
+
+
+def camp_is_redrawn(browser, address):
+    print("Losing the canvas during a hunt", flush=True)
+    survives_a_graphics_crash(Tab(browser, address, WATCH_THE_CANVAS))
+
+
+def workers_recover(browser, address):
+    for name in ["/worker-", "/camp-", "/picture-"]:
+        recovers_without(browser, address, name)
+    replay_recovers(browser, address)
+
+
 def main():
     named = os.environ.get("CHROME") or os.environ.get("CHROME_PATH")
     program = named or shutil.which("chromium") or shutil.which("google-chrome")
@@ -161,14 +196,15 @@ def main():
     server = http.server.ThreadingHTTPServer(("127.0.0.1", 0), Site)
     threading.Thread(target=server.serve_forever, daemon=True).start()
     address = f"http://127.0.0.1:{server.server_port}/"
-    with tempfile.TemporaryDirectory(ignore_cleanup_errors=True) as profile:
-        browser = Browser(program, profile)
-        try:
-            for name in ["/worker-", "/camp-", "/picture-"]:
-                recovers_without(browser, address, name)
-            replay_recovers(browser, address)
-        finally:
-            browser.close()
+
+    # Each has a browser of its own, since Chromium gives up on graphics that keep crashing.
+    for check in [workers_recover, camp_is_redrawn]:
+        with tempfile.TemporaryDirectory(ignore_cleanup_errors=True) as profile:
+            browser = Browser(program, profile)
+            try:
+                check(browser, address)
+            finally:
+                browser.close()
 
 
 main()
