@@ -134,6 +134,13 @@ Worker.prototype.postMessage = function (...message) {
 };
 """
 
+# A journey opens with a false direction, whose line ends with the others only once it's mended.
+IS_MENDED = """{
+  const [lie, honest] = [".false", ":not(.false)"].map(kind =>
+    document.querySelector(`.proof${kind} .end`).getBBox());
+  Math.hypot(lie.x - honest.x, lie.y - honest.y) < 2
+}"""
+
 
 def replay_recovers(browser, address):
     print("Losing one of the replay's workers", flush=True)
@@ -141,13 +148,7 @@ def replay_recovers(browser, address):
     tab.wait_until("window.wasLost")
     tab.click("I can't find it")
     tab.click("The truth")
-
-    # A journey opens with a false direction, whose line ends with the others only once it's mended.
-    tab.wait_until("""{
-      const [lie, honest] = [".false", ":not(.false)"].map(kind =>
-        document.querySelector(`.proof${kind} .end`).getBBox());
-      Math.hypot(lie.x - honest.x, lie.y - honest.y) < 2
-    }""")
+    tab.wait_until(IS_MENDED)
     assert "went wrong" not in tab.text(), tab.text()
     tab.close()
 
@@ -181,6 +182,28 @@ def camp_is_redrawn(browser, address):
     survives_a_graphics_crash(Tab(browser, address, WATCH_THE_CANVAS))
 
 
+def review_is_redrawn(browser, address):
+    print("Losing the canvas while it shows the truth, with the next camp painted", flush=True)
+    tab = Tab(browser, address, WATCH_THE_CANVAS)
+    tab.click("I can't find it")
+    tab.click("The truth")
+    tab.wait_until(IS_MENDED)
+    time.sleep(3)  # The next camp is painted meanwhile.
+    survives_a_graphics_crash(tab)
+    tab.click("Travel on")
+    tab.wait_for("I can't find it")
+    tab.wait_until("fingerprint()")
+
+
+def vista_is_redrawn(browser, address):
+    print("Losing the canvas over the logbook", flush=True)
+    verdict = {"lie": {"fault": "length", "amount": 60}, "kind": "ox", "liar": 0}
+    finished = json.dumps({"seed": 1, "verdicts": [verdict] * 12})
+    tab = Tab(browser, address, WATCH_THE_CANVAS + f"sessionStorage.journey = `{finished}`")
+    tab.wait_for("Set out again")
+    survives_a_graphics_crash(tab)
+
+
 def workers_recover(browser, address):
     for name in ["/worker-", "/camp-", "/picture-"]:
         recovers_without(browser, address, name)
@@ -198,7 +221,7 @@ def main():
     address = f"http://127.0.0.1:{server.server_port}/"
 
     # Each has a browser of its own, since Chromium gives up on graphics that keep crashing.
-    for check in [workers_recover, camp_is_redrawn]:
+    for check in [workers_recover, camp_is_redrawn, review_is_redrawn, vista_is_redrawn]:
         with tempfile.TemporaryDirectory(ignore_cleanup_errors=True) as profile:
             browser = Browser(program, profile)
             try:
