@@ -5,7 +5,7 @@ import worker
 import ../paint/land { Land }
 import ../paint/mending { true_outline }
 import ../paint/picture { Picture, paint }
-import ../paint/tile { pixels_across, pixels_down, whole_canvas }
+import ../paint/tile { whole_canvas }
 import ../rules/plan { Plan }
 import ../rules/puzzle { Puzzle }
 import ./session
@@ -13,7 +13,13 @@ import ./session
 const strip_count = 8
 pub const retry_time = 3s
 
-pub data Painting { puzzle: Puzzle, image: OffscreenCanvas, outline: List<Vec2> }
+// The pixels aren't kept in a canvas, which a browser may wipe at any time.
+pub data Strip { left: Int, image: ImageData }
+pub data Painting { puzzle: Puzzle, strips: List<Strip>, outline: List<Vec2> }
+
+pub fn Painting.draw(self, pen: CanvasRenderingContext2D) {
+  for strip in @strips { pen.put_image_data(strip.image, strip.left, 0) }
+}
 
 var paintings: List<Painting> = []
 pub var is_stuck = false
@@ -48,19 +54,18 @@ fn painting_of(plan: Plan) -> Painting? {
   puzzle = try await worker.run(() => Puzzle(plan))
   scene = puzzle.scene
   picture = Picture { camp: scene.camp, casters: scene.casters(), land: land_of(plan) }
-  image = OffscreenCanvas(pixels_across, pixels_down)
-  pen = try image.get_context("2d")
-  strips = await all_of(whole_canvas.strips(strip_count), strip => {
+  patches = await all_of(whole_canvas.strips(strip_count), strip => {
     await worker.run(() => paint(picture, strip))
   })
 
-  for strip in strips {
-    patch = try strip
-    pen.put_image_data(ImageData(patch.pixels, patch.tile.width()), patch.tile.left, patch.tile.top)
+  var strips = List<Strip>()
+  for painted in patches {
+    patch = try painted
+    strips.push(Strip { left: patch.tile.left, image: ImageData(patch.pixels, patch.tile.width()) })
   }
 
   outline = try await worker.run(() => true_outline(scene))
-  Painting { puzzle, image, outline }
+  Painting { puzzle, strips, outline }
 }
 
 pub fn land_of(plan: Plan) -> Land { Land.all[plan.stop % Land.all.size] }

@@ -52,9 +52,7 @@ pub view Vista() {
       <canvas
         width={pixels_across}
         height={pixels_across / 5}
-        on.mount={
-          if element.get_context("2d") is some(pen) { pen.draw_image(painting.image, 0, 0) }
-        }
+        on.mount={show_still(element, painting)}
       ></canvas>
     }
   </div>
@@ -78,20 +76,27 @@ view Camp(painting: Painting) {
   </div>
 }
 
-fn show(canvas: HTMLCanvasElement, painting: Painting) {
+// A browser that has lost a canvas hands it back empty.
+fn show_still(canvas: HTMLCanvasElement, painting: Painting) {
   pen = canvas.get_context("2d") else return
-  pen.draw_image(painting.image, 0, 0)
+  painting.draw(pen)
+  canvas.on_contextrestored(_ => painting.draw(pen))
+}
+
+fn show(canvas: HTMLCanvasElement, painting: Painting) {
+  show_still(canvas, painting)
+  pen = canvas.get_context("2d") else return
+  canvas.on_contextrestored(_ => draw_replay(pen))
   loop {
     drawn = replay.step
     await until replay.step != drawn
-    if replay.frame is some(patch) {
-      pen.put_image_data(
-        ImageData(patch.pixels, patch.tile.width()),
-        patch.tile.left,
-        patch.tile.top,
-      )
-    }
+    draw_replay(pen)
   }
+}
+
+fn draw_replay(pen: CanvasRenderingContext2D) {
+  patch = replay.frame else return
+  pen.put_image_data(ImageData(patch.pixels, patch.tile.width()), patch.tile.left, patch.tile.top)
 }
 
 fn pick_shadow(scene: Scene, event: PointerEvent) {
