@@ -16,10 +16,11 @@ pub type Shade { area: Tile, samples: List<u8> }
 
 pub fn Shade.new(terrain: Terrain, casters: [Caster], painted: Tile) -> Shade {
   // A sample is dark just when some shadow falls on it, whichever that is and however many do.
+  // That goes for the spare bits too, since `at` counts them all.
   claim result.area == painted.grown(1)
   claim every x in result.area.left..result.area.right {
     every y in result.area.top..result.area.bottom {
-      every bit in 0..4 {
+      every bit in 0..8 {
         has_bit(result.samples[result.area.index(x, y)], bit)
           == casters.any(caster => has_bit(cast_on(terrain, caster, result.area, x, y), bit))
       }
@@ -31,7 +32,7 @@ pub fn Shade.new(terrain: Terrain, casters: [Caster], painted: Tile) -> Shade {
   for done, caster in casters {
     invariant every x in area.left..area.right {
       every y in area.top..area.bottom {
-        every bit in 0..4 {
+        every bit in 0..8 {
           has_bit(shade.samples[area.index(x, y)], bit)
             == casters[..done].any(it => has_bit(cast_on(terrain, it, area, x, y), bit))
         }

@@ -27,6 +27,11 @@ pub type Scene { pub readonly camp: Camp, pub readonly liar: Size, pub readonly 
     Construction(@camp, false_caster(@camp, @liar, @lie)).miss() > camera.sun_radius
   }
 
+  // A sunline that's spent on such a lie passes plainly wide of its tip.
+  claim if @lie.fault != :outline {
+    Construction(@camp, false_caster(@camp, @liar, @lie)).stray() > 9
+  }
+
 pub fn Scene.accept(camp: Camp, liar: Size, lie: Lie) -> Scene? {
   claim if result is some(scene) {
     identical(scene.camp, camp) and scene.liar == liar and scene.lie == lie
