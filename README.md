@@ -20,6 +20,18 @@ The picture can be zoomed, which a phone will need.
 
 It's written in Stet, whose pages are experimental. It has been tried only in Chromium.
 
+## Questions for the owner
+
+- **Should a saved journey be checked against its camps?** Its verdicts are taken on trust. If it's
+  edited by hand, or reloaded during a review just after an update has changed that camp, the words can
+  name one liar and the lines another. Each past camp could be found again and compared, at a few tenths
+  of a second each, and a journey that disagreed would be lost.
+- **Is 400 square units visible enough on a phone?** That's about 20 pixels of an upright phone's
+  screen until it's zoomed. A higher limit would leave fewer places for the subtlest outlines.
+- **Should shadows be kept wholly apart, and wholly in the picture?** Only the line from foot to tip
+  is. In about 1% of camps a shadow's side leaves the picture or touches another, and in about one in
+  5,000 it grazes another figure, which isn't darkened. The lie is still visible in those.
+
 ## The rules, and how they're kept
 
 The proofs are about the rules and the painter's mask. They don't cover the floating-point geometry
@@ -31,13 +43,14 @@ its lie names, and by the stated amount, with a length rounded by less than a qu
 That relies on a low sun and unaltered figures, which are checked as a camp is made. A camp has only
 one terrain. It's only tested that a tip or a part then moves that far, and that the canvas shows
 this list. That test reads pixels round every shadow's edge, for each kind of lie among nine figures.
+A lie is refused if its shadow would go through a hill and come out again, which is only tested.
 
 **A scene is accepted only when the altered part is visible.** This is checked for every scene as
 it's made, and it's proved that no scene exists that didn't pass. The lie has to change at least 400
 square units of the 1600 by 1000 picture. Ground doesn't count if it's out of frame, dimly lit, in
-another shadow, or behind a hill, a figure or a figure's number. The measuring is an estimate by
-sampling, and is only tested. It's compared with painted pixels for the subtlest lies in every land,
-and for scenes that only just pass. It's also only tested that the search finds a scene, which is
+another shadow, or behind a hill, a figure or a figure's number. The measuring tries one point in
+each square unit, and is only tested. It's compared with painted pixels for the subtlest lies in every
+land, and for scenes that only just pass. It's also only tested that the search finds a scene, which is
 tried for every lie that a journey can serve.
 
 **False shadows have the same color and softness as true ones.** It's proved that the painter merges
@@ -48,10 +61,11 @@ with one slow model, pixel by pixel, on rolling ground.
 
 **The lines tell the truth.** Every honest line meets the sun, and a false direction's or length's
 misses it. A false outline keeps its tip, so its line meets the sun too, and the true shadow is
-traced to show the difference. The miss is checked for every scene as it's made, and it's proved that
-no scene exists that didn't pass. It's also proved that in the replay's lists of shadows the honest
-ones never change, and that the false one starts as the lie, stays between the two, and ends as the
-truth. Measuring the miss, that the other lines meet the sun, and all of the drawing are only tested.
+traced to show the difference. The miss, and that such a tip is well off its sunline, are checked for
+every scene as it's made, and it's proved that no scene exists that didn't pass. It's also proved that
+in the replay's lists of shadows the honest ones never change, and that the false one starts as the
+lie, stays between the two, and ends as the truth. The measuring, that the other lines meet the sun,
+that no shadow runs on a meter past the start of its line, and all of the drawing are only tested.
 
 **The record is right.** It's proved that:
 
@@ -62,14 +76,15 @@ truth. Measuring the miss, that the other lines meet the sun, and all of the dra
 - Traveling on needs a verdict, and leads to the very next camp, or after the last to the logbook.
 - "Largest escaped" and "smallest caught" are exactly that for the verdicts given.
 
-It's only tested that the page passes on the figure that was picked, keeps the journey over a reload,
-and shows the right words and figures. A saved journey is checked for its form as it's loaded, but its
-verdicts are taken on trust.
+It's only tested that a click picks what's painted under it, and that the page passes that figure on,
+keeps the journey over a reload, and shows the right words and figures. A saved journey is checked for
+its form as it's loaded, but its verdicts are taken on trust.
 
 **A camp doesn't get stuck.** If 300 camps have no room for a lie, the search goes on with one figure
 fewer, down to three. If even that failed, the page would report an error and not search again, and no
 test reaches that error. A worker that can't be loaded is tried again every three seconds, for the camp
-and for the replay. The rest is only tested, the workers by a script that plays the built site.
+and for the replay, and a canvas that the browser wipes is drawn again. The rest is only tested, the
+workers and the canvas by a script that plays the built site.
 
 ## Choices that the brief left open
 
@@ -77,6 +92,7 @@ and for the replay. The rest is only tested, the workers by a script that plays 
   level ground, and an outline's is a percentage of one part's width, height or both, as of a sail or
   a hump. The three are recorded apart.
 - A journey has four lies of each kind, and opens with a direction. Giving up counts as an escape.
+- A new camp or a verdict zooms the picture out, and scrolls it into view.
 - A session is one tab. A reload keeps the journey, and "Set out again" clears its record.
 
 ## The code
