@@ -20,17 +20,18 @@ The picture can be zoomed, which a phone will need.
 
 It's written in Stet, whose pages are experimental. It has been tried only in Chromium.
 
-## Questions for the owner
+## Limits
 
-- **Should a saved journey be checked against its camps?** Its verdicts are taken on trust. If it's
-  edited by hand, or reloaded during a review just after an update has changed that camp, the words can
-  name one liar and the lines another. Each past camp could be found again and compared, at a few tenths
-  of a second each, and a journey that disagreed would be lost.
-- **Is 400 square units visible enough on a phone?** That's about 20 pixels of an upright phone's
-  screen until it's zoomed. A higher limit would leave fewer places for the subtlest outlines.
-- **Should shadows be kept wholly apart, and wholly in the picture?** Only the line from foot to tip
-  is. In about 1% of camps a shadow's side leaves the picture or touches another, and in about one in
-  5,000 it grazes another figure, which isn't darkened. The lie is still visible in those.
+- **Saved verdicts are trusted.** A save belongs to one tab, and a journey shouldn't be lost or load
+  slowly for the sake of checking it. So if it's edited by hand, or reloaded during a review just after
+  an update has changed that camp, the words can name one liar and the lines another.
+- **400 square units counts as visible, on a phone too,** since it has the zoom. That's about 20 pixels
+  of an upright phone's screen until it's zoomed.
+- **A shadow's side may leave the picture or touch another,** so long as the lie is visible as it's
+  measured below. Only the line from foot to tip is kept apart and in the picture. A side strays in about
+  1% of camps, and in about one in 5,000 it grazes another figure, which isn't darkened.
+- **A search that finds no scene ends in an error,** and that journey can't go on. No real plan has come
+  near that.
 
 ## The rules, and how they're kept
 
