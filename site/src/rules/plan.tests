@@ -36,3 +36,25 @@ test "a plan gives the same scene each time, and the next stop gives another" {
   expect Plan(7, 3, 2).scene() == Plan(7, 3, 2).scene()
   expect Plan(7, 3, 2).scene()?.camp != Plan(7, 4, 2).scene()?.camp
 }
+
+// A saved journey holds only its seed and its verdicts, so its camps have to come out the same.
+// Each row has the number of figures, the liar and its kind, the lie, and the sun.
+test "a journey serves the camps, liars and lies that it always has, at every level" {
+  set_time_limit(120s)
+  stop = each(0..9)
+  scene = Plan(424242, stop, stop).scene() else panic("no scene was found")
+  (camp, liar, lie) = (scene.camp, scene.liar, scene.lie)
+  cast = "{camp.figures.size} {liar + 1} {camp.figures[liar].kind.name}"
+  expect "{cast} {lie.fault.name} {lie.amount} {camp.sun.bearing} {camp.sun.reach}"
+    == [
+      "6 4 banner_mast direction -34 -118 453",
+      "6 3 banner_mast outline 70 126 483",
+      "7 3 covered_wagon length 50 119 478",
+      "7 2 covered_wagon direction -19 -213 505",
+      "7 2 sail_wagon length 40 208 481",
+      "8 7 wind_mast outline 48 43 498",
+      "8 1 strider direction -9 160 493",
+      "8 3 house_wagon length 25 209 454",
+      "9 3 strider outline 30 90 458",
+    ][stop]
+}
