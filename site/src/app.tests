@@ -21,6 +21,19 @@ test "a catch is explained, and makes the next lie subtler" {
   expect tab.has_text(css(".finding"), "The sail wagon's shadow was 55% too long")
 }
 
+test "giving up makes the next lie bolder" {
+  set_time_limit(120s)
+  tab = resume(fresh_journey)
+  accuse(tab, 1)
+  travel_on(tab)
+  tab.click("I can't find it")
+  expect tab.has_text(css(".finding"), "The sail wagon's shadow was 55% too long")
+  travel_on(tab)
+  tab.click("I can't find it")
+  expect tab.texts(css(".finding"))
+    == ["The liar was number 6. In the lantern mast's shadow, its crossbar was 75% too small."]
+}
+
 test "each kind of lie is explained and recorded at its size, in a camp of nine" {
   set_time_limit(120s)
   tab = resume_late(9)

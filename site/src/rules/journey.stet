@@ -1,8 +1,8 @@
 // A journey is one session: twelve camps, with one accusation at each.
 import json { Json }
-import ./plan { Plan }
+import ./plan { Plan, lie_size }
 import ./puzzle { Puzzle }
-import ./verdict { Verdict, level_after }
+import ./verdict { Verdict, level_after, level_earned }
 
 pub const camp_count = 12
 pub const sunline_count = 5
@@ -55,7 +55,12 @@ pub fn Journey.stop(self) -> Size {
 // The verdict on the camp that's in view, once there is one.
 pub fn Journey.verdict(self) -> Verdict? { @verdicts.get(@stop()) }
 
-pub fn Journey.plan(self) -> Plan { @plan_at(@stop()) }
+pub fn Journey.plan(self) -> Plan {
+  // Its lie is as subtle as the verdicts on all of the earlier camps have made it.
+  claim result.lie.amount.abs() == lie_size(result.lie.fault, level_earned(@verdicts[..@stop()]))
+
+  @plan_at(@stop())
+}
 
 // The next camp depends on this one's verdict, so it's known only once that's given.
 pub fn Journey.next_plan(self) -> Plan? {

@@ -1,5 +1,6 @@
 import json
 import ./lie { Amount, Fault, Lie }
+import ./plan { Level }
 import ./verdict { largest_escaped, smallest_caught }
 
 fn judged(fault: Fault, amount: Amount, accused: Size?) -> Verdict {
@@ -12,6 +13,24 @@ const missed = judged(:direction, 20, 1)
 expect level_after([missed, missed, caught]) == 1
 expect level_after([caught, caught, caught, missed]) == 2
 expect level_after(List.filled(11, caught) + [missed]) == 7
+expect level_after([caught, caught, judged(:length, 55, none)]) == 1
+
+test "a catch makes the next lie a level subtler, and a miss or giving up a level bolder" {
+  (catches, accused) = (each(0..11), each<Size?>(2, 1, none))
+  var journey = Journey(5)
+  for verdict in List.filled(catches, caught) + [judged(:length, 40, accused)] {
+    journey.record(verdict)
+    journey.travel_on()
+  }
+
+  level: Level = if accused == 2 {
+    [1, 2, 3, 4, 5, 6, 7, 8, 8, 8, 8][catches]
+  } else {
+    [0, 0, 1, 2, 3, 4, 5, 6, 7, 7, 7][catches]
+  }
+
+  expect journey.plan() == Plan(5, catches + 1, level)
+}
 
 test "the record goes by size, keeps the kinds apart, and counts giving up as an escape" {
   verdicts = [

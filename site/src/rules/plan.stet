@@ -44,6 +44,11 @@ pub fn lie_size(fault: Fault, level: Level) -> Int {
   }
 }
 
+// A catch never makes a kind of lie bolder, or leaves it as it was, until the scale ends.
+claim every fault: Fault {
+  every level in 1..=hardest_level { 0 < lie_size(fault, level) < lie_size(fault, level - 1) }
+}
+
 // Each run of three camps has one lie of each kind. A journey opens with a false direction, which
 // is the easiest to understand.
 fn fault_at(seed: Int, stop: Size) -> Fault {

@@ -13,12 +13,31 @@ pub fn Verdict.is_caught(self) -> Bool { @accused == @liar }
 // A catch makes the next lie subtler and a miss makes it bolder, so the lies close in on the
 // smallest that this player can see.
 pub fn level_after(verdicts: [Verdict]) -> Level {
+  claim result == level_earned(verdicts)
+
   var level: Level = 0
-  for verdict in verdicts {
+  for done, verdict in verdicts {
+    invariant level == level_earned(verdicts[..done])
+
     level = if verdict.is_caught() { min(level + 1, hardest_level) } else { max(level - 1, 0) }
   }
 
   level
+}
+
+// A journey starts at the boldest of nine levels. Each verdict moves it by one, unless that would
+// go off the scale, and giving up is an escape like any other.
+pub spec fn level_earned(verdicts: [Verdict]) -> Int {
+  claim 0 <= result <= 8
+
+  latest = verdicts.last() else return 0
+  before = level_earned(verdicts[..verdicts.size - 1])
+  step = match latest.accused {
+    some(accused) if accused == latest.liar => 1
+    some(_) | none => -1
+  }
+
+  if 0 <= before + step <= 8 { before + step } else { before }
 }
 
 pub fn largest_escaped(verdicts: [Verdict], fault: Fault) -> Int? {
