@@ -1,4 +1,4 @@
-import test_tabs { wait }
+import test_tabs { BrowserTab, wait }
 import ../playing { fresh_journey, resume }
 
 with test_tabs
@@ -18,4 +18,26 @@ test "holding T switches once" {
   tab.key_up("t")
   tab.press("t")
   expect tab.attribute("The lie", "aria-pressed") == "true"
+}
+
+// The key has to do something as it goes down, and nothing more after that.
+fn hold(tab: BrowserTab, key: Str) {
+  before = tab.screen()
+  tab.key_down(key)
+  wait(200ms)
+  pressed = tab.screen()
+  expect pressed != before
+  for _ in 0..3 {
+    tab.key_repeat(key)
+    wait(30ms)
+    expect tab.screen() == pressed
+  }
+
+  tab.key_up(key)
+}
+
+test "each shortcut acts once, however long it's held" {
+  set_time_limit(120s)
+  tab = resume(fresh_journey)
+  for key in ["1", "s", "a", "t", "t", "n"] { hold(tab, key) }
 }
