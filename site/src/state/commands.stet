@@ -33,6 +33,7 @@ fn hunting_commands(figure_count: Size) -> List<Command<Action>> {
 
 pub fn press(key: KeyEvent) {
   chosen = @listener.press(key, @available) else return
+  if key.repeat { return }
   match chosen {
     :pick(figure) => session.choose(figure)
     :accuse => accuse()
