@@ -1,5 +1,6 @@
 // The keys. Only those that apply now are listed.
 import widgets/shortcuts { Command, Keys }
+import ./panning
 import ./replay
 import ./session
 import ./studio
@@ -35,12 +36,18 @@ pub fn press(key: KeyEvent) {
   chosen = @listener.press(key, @available) else return
   if key.repeat { return }
   match chosen {
-    :pick(figure) => session.choose(figure)
+    :pick(figure) => pick(figure)
     :accuse => accuse()
     :sunline => session.draw_sunline()
     :compare => replay.show(not replay.shows_truth)
     :travel_on => session.travel_on()
   }
+}
+
+fn pick(index: Size) {
+  painting = studio.painting else return
+  session.choose(index)
+  panning.bring_into_view(painting.puzzle.scene.camp.figures[index])
 }
 
 fn accuse() {

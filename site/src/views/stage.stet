@@ -1,10 +1,10 @@
 // The picture of the camp, and all that's laid over it.
 import browser
 import shading { Vec2, vec2 }
-import extra/zoomable { Zoom, Zoomable }
 import ../paint/tile { pixels_across, pixels_down }
 import ../rules/picking { shadow_at, shadow_beside }
 import ../rules/scene { Scene }
+import ../state/panning
 import ../state/replay
 import ../state/session
 import ../state/studio { Painting }
@@ -16,23 +16,19 @@ import ./lines { Lines }
 import ./words
 
 pub view Stage() {
-  var zoom = Zoom.new()
-
   // A new camp needs the whole picture, and so does a verdict, whose lines run to the sun. In a
   // short window, the page will have scrolled down to one of the panel's buttons.
   task show_whole_picture {
     restart on session.current.phase(), studio.painting?.puzzle.plan
 
-    @zoom = Zoom.new()
+    panning.show_all()
     await next_draw()
     Window.scroll_into_view("stage")
   }
 
   <div class="stage" id="stage">
     if studio.painting is some(painting) {
-      <Zoomable key={painting.puzzle.plan} label="The camp" most={4.0} zoom={edit @zoom}>
-        <Camp painting={painting}/>
-      </Zoomable>
+      <panning.Frame key={painting.puzzle.plan}><Camp painting={painting}/></panning.Frame>
     } else {
       <p class="traveling" role="status">
         if studio.is_stuck {
@@ -114,7 +110,7 @@ fn point_within(part: Bounds, click: PointerEvent) -> Vec2 {
 
 // A button lies over each figure, for the pointer and the keyboard alike.
 view Marker(scene: Scene, index: Size, figure: Figure) {
-  live bounds = Body(figure).bounds().grown(4)
+  live bounds = Body(figure).button()
 
   // The button is a box, so another figure's shadow may show through it. A key's click, or one on
   // the number, always means this figure.
@@ -122,6 +118,18 @@ view Marker(scene: Scene, index: Size, figure: Figure) {
     if click.click_count == 0 or not click.target_is_self { return index }
     point = point_within(@bounds, click)
     shadow_beside(figure, scene.camp.terrain, scene.casters(), point) else index
+  }
+
+  fn pick(click: PointerEvent) {
+    session.choose(meant_by(click))
+    if click.click_count == 0 { panning.bring_into_view(figure) }
+  }
+
+  // A click or a tap gives the focus too, but only the keyboard's is visible.
+  fn follow_focus() {
+    if document.query_selector(".marker:focus-visible") is not none {
+      panning.bring_into_view(figure)
+    }
   }
 
   <button
@@ -135,7 +143,8 @@ view Marker(scene: Scene, index: Size, figure: Figure) {
     style.top="{@bounds.low.y * 100 / camera.height}%"
     style.width="{(@bounds.high.x - @bounds.low.x) * 100 / camera.width}%"
     style.height="{(@bounds.high.y - @bounds.low.y) * 100 / camera.height}%"
-    on.click={session.choose(meant_by(event))}
+    on.click={pick(event)}
+    on.focus={follow_focus()}
   >
     <span>{index + 1}</span>
   </button>

@@ -44,6 +44,9 @@ pub fn Body.new(figure: Figure) -> Body { Body { seen: Silhouette(figure, camera
 
 pub fn Body.bounds(self) -> Bounds { @seen.bounds }
 
+// The part of the picture that the figure's button covers.
+pub fn Body.button(self) -> Bounds { @bounds().grown(4) }
+
 // The room above the figure in which the page shows its number.
 pub fn Body.label(self) -> Bounds {
   Bounds { low, high } = @bounds()
