@@ -12,3 +12,16 @@ test "the hunt warns that a sunline can't expose a false outline, as it does at 
   for key in ["2", "s"] { tab.press(key) }
   expect tab.count(css(".sunline")) == 1 and tab.texts(css(".turn .muted")) == [sunline_advice]
 }
+
+// These camps have nine figures, and their lies are a length, an outline and a direction.
+test "the hunt's panel reads the same whatever the lie, with a sunline on the liar" {
+  set_time_limit(120s)
+  (stop, liar) = each((9, 1), (10, 2), (11, 7))
+  tab = resume_late(stop)
+  for key in ["{liar}", "s"] { tab.press(key) }
+  expect tab.texts(css(".turn p")) == [
+    "One of these 9 shadows has the wrong direction, length or outline. The rest are only bent by the hills.",
+    sunline_advice,
+  ]
+  expect tab.count(css(".camp svg *")) == 1 and tab.count(css(".sunline")) == 1
+}
