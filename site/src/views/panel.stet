@@ -47,6 +47,7 @@ view Hunt(puzzle: Puzzle) {
   </button>
   <p class="muted">
     "On any slope, an honest shadow's tip lies on the line from the sun over its object's top."
+    " A sunline can't expose a false outline, whose tip lies there too."
   </p>
   <button class="ghost" on.click={if is_deliberate(event) { session.judge(puzzle, none) }}>
     "I can't find it"
