@@ -20,6 +20,11 @@ pub fn Construction.new(camp: Camp, caster: Caster) -> Construction {
   }
 }
 
+// The mark at the end of a line.
+pub data Ring { center: Vec2, radius: F32 }
+
+pub fn Construction.ring(self) -> Ring { Ring { center: @end(), radius: camera.sun_radius } }
+
 // Where the line has got to, once it has gone as far as the sun or come to the picture's edge.
 pub fn Construction.end(self) -> Vec2 {
   inside = Bounds { low: vec2(0, 0), high: vec2(camera.width, camera.height) }.grown(-edge_margin)

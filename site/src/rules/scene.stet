@@ -22,9 +22,10 @@ pub type Scene { pub readonly camp: Camp, pub readonly liar: Size, pub readonly 
   claim @liar < @camp.figures.size
   claim visible_change(@camp, @liar, false_caster(@camp, @liar, @lie)) >= 400
 
-  // The line through a false direction's or length's tip misses the sun's disc.
+  // The line through a false direction's or length's tip misses the sun's disc, by more than the 2
+  // units that it's drawn to each side.
   claim if @lie.fault != :outline {
-    Construction(@camp, false_caster(@camp, @liar, @lie)).miss() > camera.sun_radius
+    Construction(@camp, false_caster(@camp, @liar, @lie)).miss() > camera.sun_radius + 4
   }
 
   // A sunline that's spent on such a lie passes plainly wide of its tip.

@@ -24,12 +24,14 @@ pub view Lines(scene: Scene, true_outline: [Vec2]) {
 }
 
 view Proof(line: Construction, is_false: Bool) {
+  live ring = line.ring()
+
   <g class="proof" class.false={is_false}>
     <Segment class="base" from={line.foot} to={line.tip}/>
     <Segment class="ray" pathLength="1" from={line.tip} to={line.peak}/>
-    <Segment class="onward" pathLength="1" from={line.peak} to={line.end()}/>
+    <Segment class="onward" pathLength="1" from={line.peak} to={@ring.center}/>
     <circle class="tip" cx={line.tip.x} cy={line.tip.y} r="5"/>
-    <circle class="end" cx={line.end().x} cy={line.end().y} r={camera.sun_radius}/>
+    <circle class="end" cx={@ring.center.x} cy={@ring.center.y} r={@ring.radius}/>
   </g>
 }
 
