@@ -7,6 +7,10 @@ import ../world/shadow { Caster }
 import ./camp { Camp }
 
 const edge_margin: F32 = 36
+const least_ring_radius: F32 = 8
+
+// Between a ring and the sun. The ring's own thickness takes up 2 of these units.
+const ring_gap: F32 = 6
 
 // These are points of the picture.
 pub data Construction { foot: Vec2, peak: Vec2, tip: Vec2, sun: Vec2 }
@@ -23,7 +27,18 @@ pub fn Construction.new(camp: Camp, caster: Caster) -> Construction {
 // The mark at the end of a line.
 pub data Ring { center: Vec2, radius: F32 }
 
-pub fn Construction.ring(self) -> Ring { Ring { center: @end(), radius: camera.sun_radius } }
+// A ring is as large as the sun, unless its line misses so narrowly that the two would touch. Then
+// it shrinks, and the line runs on past the sun until the smallest ring has room.
+pub fn Construction.ring(self) -> Ring {
+  var center = @end()
+  if @miss() <= camera.sun_radius { return Ring { center, radius: camera.sun_radius } }
+  while @room_at(center) < least_ring_radius { center += @heading() }
+  Ring { center, radius: min(camera.sun_radius, @room_at(center)) }
+}
+
+fn Construction.room_at(self, point: Vec2) -> F32 {
+  (point - @sun).length() - camera.sun_radius - ring_gap
+}
 
 // Where the line has got to, once it has gone as far as the sun or come to the picture's edge.
 pub fn Construction.end(self) -> Vec2 {
