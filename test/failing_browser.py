@@ -3,113 +3,10 @@
 
 Stet's page tests have no real workers, and can't make the browser lose what a canvas holds.
 """
-import http.server
 import json
-import os
-import shutil
-import subprocess
-import sys
-import tempfile
-import threading
 import time
 
-PATIENCE = 60  # Seconds to wait for anything.
-
-
-class Site(http.server.SimpleHTTPRequestHandler):
-    withheld = None  # A path that has this text in it is refused.
-
-    def __init__(self, *args):
-        super().__init__(*args, directory=os.environ["SITE"])
-
-    def do_GET(self):
-        if Site.withheld and Site.withheld in self.path:
-            self.send_error(503)
-        else:
-            super().do_GET()
-
-    def end_headers(self):
-        self.send_header("Cache-Control", "no-store")
-        super().end_headers()
-
-    def log_message(self, *args):
-        pass
-
-
-class Browser:
-    """Chromium, which takes commands on descriptor 3 and answers on descriptor 4."""
-
-    def __init__(self, program, profile):
-        flags = ["--headless", "--remote-debugging-pipe", f"--user-data-dir={profile}"]
-        flags.append("--disable-background-networking")
-        if os.environ.get("STET_NO_BROWSER_SANDBOX"):
-            flags.append("--no-sandbox")
-        self.process = subprocess.Popen(
-            ["sh", "-c", 'exec "$@" 3<&0 4>&1 </dev/null >/dev/null 2>&1', "sh", program, *flags],
-            stdin=subprocess.PIPE,
-            stdout=subprocess.PIPE,
-        )
-        self.sent = 0
-
-    def call(self, method, session=None, **params):
-        self.sent += 1
-        message = {"id": self.sent, "method": method, "params": params}
-        if session:
-            message["sessionId"] = session
-        self.process.stdin.write(json.dumps(message).encode() + b"\0")
-        self.process.stdin.flush()
-        while True:
-            reply = self.receive()
-            if reply.get("id") == self.sent:
-                return reply.get("result", {})
-
-    def receive(self):
-        text = b""
-        while (byte := self.process.stdout.read(1)) != b"\0":
-            if not byte:
-                sys.exit("Chromium has gone")
-            text += byte
-        return json.loads(text)
-
-    def close(self):
-        self.process.stdin.close()
-        self.process.wait(PATIENCE)
-
-
-class Tab:
-    def __init__(self, browser, address, first_script=""):
-        self.browser = browser
-        self.target = browser.call("Target.createTarget", url="about:blank")["targetId"]
-        attached = browser.call("Target.attachToTarget", targetId=self.target, flatten=True)
-        self.session = attached["sessionId"]
-        browser.call("Page.enable", self.session)
-        browser.call("Page.addScriptToEvaluateOnNewDocument", self.session, source=first_script)
-        browser.call("Page.navigate", self.session, url=address)
-
-    def run(self, script):
-        reply = self.browser.call("Runtime.evaluate", self.session, expression=script)
-        return reply.get("result", {}).get("value")
-
-    def text(self):
-        return self.run("document.body?.innerText") or ""
-
-    def wait_until(self, script):
-        deadline = time.monotonic() + PATIENCE
-        while not self.run(script):
-            if time.monotonic() > deadline:
-                sys.exit(f"This never came true: {script}\nThe page says:\n{self.text()}")
-            time.sleep(0.1)
-
-    def wait_for(self, words):
-        self.wait_until(f"document.body.innerText.includes({json.dumps(words)})")
-
-    def click(self, label):
-        self.wait_for(label)
-        buttons = "[...document.querySelectorAll('button')]"
-        self.run(f"{buttons}.find(it => it.innerText == {json.dumps(label)}).click()")
-
-    def close(self):
-        self.browser.call("Target.closeTarget", targetId=self.target)
+from driver import Site, Tab, run_checks
 
 
 def recovers_without(browser, address, name):
@@ -210,24 +107,4 @@ def workers_recover(browser, address):
     replay_recovers(browser, address)
 
 
-def main():
-    named = os.environ.get("CHROME") or os.environ.get("CHROME_PATH")
-    program = named or shutil.which("chromium") or shutil.which("google-chrome")
-    if not program:
-        sys.exit("This needs Chromium.")
-
-    server = http.server.ThreadingHTTPServer(("127.0.0.1", 0), Site)
-    threading.Thread(target=server.serve_forever, daemon=True).start()
-    address = f"http://127.0.0.1:{server.server_port}/"
-
-    # Each has a browser of its own, since Chromium gives up on graphics that keep crashing.
-    for check in [workers_recover, camp_is_redrawn, review_is_redrawn, vista_is_redrawn]:
-        with tempfile.TemporaryDirectory(ignore_cleanup_errors=True) as profile:
-            browser = Browser(program, profile)
-            try:
-                check(browser, address)
-            finally:
-                browser.close()
-
-
-main()
+run_checks([workers_recover, camp_is_redrawn, review_is_redrawn, vista_is_redrawn])
