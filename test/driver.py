@@ -82,8 +82,11 @@ class Tab:
         browser.call("Page.addScriptToEvaluateOnNewDocument", self.session, source=first_script)
         browser.call("Page.navigate", self.session, url=address)
 
+    def call(self, method, **params):
+        return self.browser.call(method, self.session, **params)
+
     def run(self, script):
-        reply = self.browser.call("Runtime.evaluate", self.session, expression=script)
+        reply = self.call("Runtime.evaluate", expression=script, awaitPromise=True, returnByValue=True)
         return reply.get("result", {}).get("value")
 
     def text(self):
