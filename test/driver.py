@@ -60,7 +60,7 @@ class Browser:
                 return reply.get("result", {})
 
     def receive(self):
-        text = b""
+        text = bytearray()
         while (byte := self.process.stdout.read(1)) != b"\0":
             if not byte:
                 sys.exit("Chromium has gone")

@@ -50,7 +50,7 @@ def luminance(color):
 
 def contrast(tab, button):
     """Most of a text's box is its background, and the text is what differs most from that."""
-    levels = sorted(luminance(it) + 0.05 for it in pixels(tab, tab.run(f"textBox({button})"), 4))
+    levels = sorted(luminance(it) + 0.05 for it in pixels(tab, tab.run(f"textBox({button})"), 2))
     background = levels[len(levels) // 2]
     return max(levels[-1] / background, background / levels[0])
 
@@ -72,4 +72,53 @@ def gold_buttons_can_be_read(browser, address):
         tab.click(label)
 
 
-run_checks([gold_buttons_can_be_read])
+STATES = {
+    "at rest": [],
+    "hovered": ["hover"],
+    "pressed": ["hover", "active"],
+    "focused": ["focus", "focus-visible"],
+}
+
+
+def faint_buttons(tab, selector, states=STATES):
+    """Tries each enabled button that has text, in each state."""
+    selector += ":enabled"
+    tab.call("DOM.enable")
+    tab.call("CSS.enable")
+    root = tab.call("DOM.getDocument")["root"]["nodeId"]
+    faint, tried = [], 0
+    for i, node in enumerate(tab.call("DOM.querySelectorAll", nodeId=root, selector=selector)["nodeIds"]):
+        button = f"document.querySelectorAll('{selector}')[{i}]"
+        if not (label := tab.run(f"{button}.innerText")):
+            continue
+        for state, classes in states.items():
+            tab.call("CSS.forcePseudoState", nodeId=node, forcedPseudoClasses=classes)
+            tried += 1
+            if (ratio := contrast(tab, button)) < 4.5:
+                faint.append(f"{label}, {state}: {ratio:.1f}")
+        tab.call("CSS.forcePseudoState", nodeId=node, forcedPseudoClasses=[])
+    assert tried, f"There's no {selector}"
+    return faint
+
+
+def every_button_can_be_read(browser, address):
+    tab = resume(browser, address, 0)
+    tab.click("1")
+    faint = faint_buttons(tab, "button")
+    tab.click("How to play")
+    tab.wait_for("Back to the camp")
+    faint += faint_buttons(tab, "dialog button")
+    tab.click("Back to the camp")
+    tab.click("I can't find it")
+    tab.click("The truth")
+    faint += faint_buttons(tab, "aside button")
+    faint += faint_buttons(resume(browser, address, 12), "main button")
+
+    # A figure's number lies over the ground, which has other colors in the next three camps.
+    for catches in [1, 2, 3]:
+        faint += faint_buttons(resume(browser, address, catches), ".marker", {"at rest": []})
+    if faint:
+        sys.exit("These have a contrast under 4.5:\n" + "\n".join(faint))
+
+
+run_checks([every_button_can_be_read, gold_buttons_can_be_read])
