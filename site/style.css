@@ -23,6 +23,7 @@
   --border: #372e58;
   --muted-foreground: #b7acd0;
   --primary: var(--gold);
+  --primary-hover: #ffe2b0;
   --primary-foreground: var(--night);
 }
 

@@ -47,7 +47,7 @@ canvas { display: block; width: 100%; height: auto; }
   font: 600 1.2cqw / 1.6 var(--font-sans);
   text-align: center;
   color: var(--cream);
-  background: #2a1c4070;
+  background: #2a1c40b8; /* Dark enough to read the number even over white. */
 }
 
 .marker:disabled { pointer-events: none; }
