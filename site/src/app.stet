@@ -7,7 +7,10 @@ import ./views/panel { Panel }
 import ./views/record { Record, Route }
 import ./views/stage { Stage, Vista }
 
-const config = site.Config { base: "./", wasm: ["site/src/rules/camp", "site/src/paint/picture"] }
+const config = site.Config {
+  base: "./",
+  wasm: ["site/src/rules/camp", "site/src/paint/picture", "site/src/paint/difference"],
+}
 
 view Page() {
   <div class="dark game" on.keydown={commands.press(event)}>

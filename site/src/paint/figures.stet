@@ -41,6 +41,11 @@ pub fn paint_figure(
   }
 }
 
+// Whether a figure has any share in a pixel.
+pub fn is_painted_at(body: Body, x: Int, y: Int) -> Bool {
+  sample_offsets.any(offset => body.surface(point_of(x, y, offset: offset)) is not none)
+}
+
 fn surface_color(light: Light, own_shadow: Shadow, point: Vec2, surface: Surface) -> Rgb {
   (normal, material) = (surface.hit.normal, surface.material)
   place = camera.eye + camera.sight_through(point) * surface.hit.distance
