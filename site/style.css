@@ -7,6 +7,7 @@
   --cream: #fff3dc;
   --gold: #ffcd7d;
   --lie: #6ff0ff;
+  --changed: #7dff3a;
   --radius: 10px;
   --font-size: 15px;
   --font-heading: "Iowan Old Style", "Palatino Linotype", Palatino, Georgia, serif;

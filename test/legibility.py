@@ -4,6 +4,7 @@
 Stet's page tests can read a canvas, but not what the style sheets make of everything else.
 """
 import json
+import math
 import sys
 
 from driver import Tab, run_checks
@@ -121,4 +122,46 @@ def every_button_can_be_read(browser, address):
         sys.exit("These have a contrast under 4.5:\n" + "\n".join(faint))
 
 
-run_checks([every_button_can_be_read, gold_buttons_can_be_read])
+def box_of(tab, selector):
+    return tab.run(f"document.querySelector('{selector}').getBoundingClientRect().toJSON()")
+
+
+def judged(browser, address, catches):
+    """Gives up at a camp, and keeps the lie on show."""
+    tab = resume(browser, address, catches)
+    tab.click("I can't find it")
+    tab.click("The lie")
+    return tab
+
+
+def nothing_blue_touches_the_sun(browser, address):
+    tab = judged(browser, address, 9)
+    sun = box_of(tab, ".proof:not(.false) .end")
+    x, y = round(sun["x"] + sun["width"] / 2), round(sun["y"] + sun["height"] / 2)
+    seen = pixels(tab, {"x": x - 40, "y": y - 40, "width": 80, "height": 80})
+    gaps = [math.hypot(i % 80 - 39.5, i // 80 - 39.5) for i, (r, _, b) in enumerate(seen) if b > r]
+    radius = 22 * box_of(tab, "canvas")["width"] / 1600
+    assert gaps and min(gaps) > radius + 2, (min(gaps, default=None), radius)
+
+
+def subtle_fill_can_be_seen(browser, address):
+    tab = judged(browser, address, 10)
+    tab.wait_until("document.querySelector('.fill').getBBox().width > 0")
+    box = box_of(tab, ".fill")
+
+    def green_pixels():
+        return sum(g > r + 60 and g > b + 60 for r, g, b in pixels(tab, box))
+
+    # A lie changes at least 400 square units, which is 190 pixels of this window.
+    assert green_pixels() >= 190, green_pixels()
+    tab.click("The truth")
+    tab.wait_until("!document.querySelector('.fill')")
+    assert green_pixels() == 0, green_pixels()
+
+
+run_checks([
+    every_button_can_be_read,
+    gold_buttons_can_be_read,
+    nothing_blue_touches_the_sun,
+    subtle_fill_can_be_seen,
+])

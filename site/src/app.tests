@@ -49,6 +49,7 @@ test "each kind of lie is explained and recorded at its size, in a camp of nine"
     "Caught",
     "The liar was number 2. In the sail wagon's shadow, its red sail was 30% too small.",
     "Its tip was in the right place, so even its blue line meets the sun. Only the shape lied. The true shadow is traced in blue.",
+    "Green marks the ground where the false and true shadows differ.",
   ]
   travel_on(tab)
 

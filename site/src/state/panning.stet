@@ -16,9 +16,7 @@ pub view Frame(children: view()) {
   <Zoomable label="The camp" most={4.0} zoom={edit @zoom}>children()</Zoomable>
 }
 
-pub fn show_all() {
-  @zoom = Zoom.new()
-}
+pub fn show_all() { @zoom = Zoom.new() }
 
 // Nothing moves if the figure and its number are in view already.
 pub fn bring_into_view(figure: Figure) {

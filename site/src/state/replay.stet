@@ -1,7 +1,9 @@
 // Moves the false shadow between the lie and the truth.
 import worker
+import ../paint/difference { changed_ground }
 import ../paint/mending { Step, casters_at, last_step, swept_tile }
 import ../paint/picture { Patch, Picture, paint }
+import ../paint/tile { Tile }
 import ./session
 import ./studio
 
@@ -12,6 +14,10 @@ var frames: List<Patch> = []
 pub var step: Step = 0
 pub var shows_truth = false
 var was_chosen = false
+
+// The ground that a false outline changed. It's found while the player hunts, since a camp that
+// took longer to appear would tell what kind of lie it held.
+pub var fill: List<Tile> = []
 
 pub live frame = @frames.get(@step)
 
@@ -32,6 +38,17 @@ task paint_frames {
     patch = await until_done(() => await worker.run(() => paint(picture, tile)))
     @frames.push(patch)
   }
+}
+
+task find_fill {
+  restart on studio.painting?.puzzle.plan
+
+  @fill = []
+  scene = studio.painting?.puzzle.scene else return
+  if scene.lie.fault != :outline { return }
+  told = scene.casters()[scene.liar]
+  @fill =
+    await until_done(() => await worker.run(() => changed_ground(scene.camp, scene.liar, told)))
 }
 
 // A job gives none if its worker couldn't be loaded.

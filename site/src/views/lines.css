@@ -19,6 +19,13 @@ line, circle { fill: none; stroke: currentColor; stroke-width: 2; }
 .false .onward { opacity: 1; }
 .end { animation: arrive 0.3s 1.05s both; }
 .outline { stroke: var(--lie); stroke-width: 1.3; stroke-linecap: round; animation: arrive 0.6s 1.05s both; }
+.fill { fill: var(--changed); }
+
+/* A false outline is in the shadow's shape, which its own lines mustn't bury. */
+.thin .false :is(.ray, .onward) { stroke-width: 1.6; }
+.thin .false .base { stroke-width: 1; opacity: 0.5; }
+.thin .false .tip { r: 3px; }
+.thin .outline { stroke-width: 0.55; }
 
 @keyframes draw { from { stroke-dashoffset: 1; } }
 @keyframes arrive { from { opacity: 0; } }

@@ -1,6 +1,7 @@
 // The construction lines. They're SVG, so that they stay sharp over a zoomed canvas.
 import shading { Vec2 }
 import ../paint/mending { casters_at }
+import ../paint/tile { Tile, pixels_across }
 import ../rules/construction { Construction }
 import ../rules/scene { Scene }
 import ../state/replay
@@ -10,8 +11,13 @@ import ../world/camera
 pub view Lines(scene: Scene, true_outline: [Vec2]) {
   live constructions =
     casters_at(scene, replay.step).map(caster => Construction(scene.camp, caster))
+  live reviews_outline = session.current.phase() != :hunting and scene.lie.fault == :outline
 
-  <svg viewBox="0 0 {camera.width} {camera.height}" aria-hidden="true">
+  <svg
+    viewBox="0 0 {camera.width} {camera.height}"
+    class.thin={@reviews_outline}
+    aria-hidden="true"
+  >
     if session.current.phase() != :hunting { <Outline points={true_outline}/> }
     for i, line in @constructions key i {
       if session.current.phase() != :hunting {
@@ -20,6 +26,7 @@ pub view Lines(scene: Scene, true_outline: [Vec2]) {
         <Sunline sun={line.sun} peak={line.peak}/>
       }
     }
+    if @reviews_outline and not replay.shows_truth { <Fill rows={replay.fill}/> }
   </svg>
 }
 
@@ -46,6 +53,13 @@ view Outline(points: [Vec2]) {
   live dots = points.map(dot => "M{F64(dot.x).to_fixed(1)} {F64(dot.y).to_fixed(1)}h0").join("")
 
   <path class="outline" d={@dots}/>
+}
+
+// Its coordinates are the canvas's pixels. It comes last, so that no line hides it.
+view Fill(rows: [Tile]) {
+  live path = rows.map(row => "M{row.left} {row.top} H {row.right} v1 H {row.left} z").join("")
+
+  <path class="fill" transform="scale({F64(camera.width) / pixels_across})" d={@path}/>
 }
 
 view Segment(from: Vec2, to: Vec2, ...line) {

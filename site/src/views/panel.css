@@ -6,4 +6,5 @@ h3.escaped { color: var(--lie); }
 strong { color: var(--gold); font-weight: 600; }
 .primary { min-height: 2.6rem; }
 .muted { font-size: 0.85rem; }
+.legend { padding-left: 0.6rem; border-left: 0.6rem solid var(--changed); }
 .segmented { display: grid; grid-template-columns: 1fr 1fr; width: 100%; }

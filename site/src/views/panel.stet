@@ -70,6 +70,9 @@ view Review(verdict: Verdict) {
     }
     " The true shadow is traced in blue."
   </p>
+  if verdict.lie.fault == :outline {
+    <p class="muted legend">"Green marks the ground where the false and true shadows differ."</p>
+  }
   <div class="segmented" role="group" aria-label="Which shadow to show">
     <button aria-pressed={not replay.shows_truth} on.click={replay.show(false)}>"The lie"</button>
     <button aria-pressed={replay.shows_truth} on.click={replay.show(true)}>"The truth"</button>
