@@ -6,16 +6,17 @@ bend all the honest ones. Find it.
 
 Click a figure or its shadow, and accuse it. Construction lines then run from each shadow's tip over
 the top of its figure. The honest ones meet in the sun, and you can watch the false shadow move to
-where it belongs. Catches make the lies subtler, misses make them bolder, and the page records the
-largest lie of each kind that escaped you. Five times in a journey, you can test a suspect with a
-*sunline*, which is the sun's ray over its top.
+where it belongs. After a false outline, the ground that it changed is filled in green. Catches make
+the lies subtler, misses make them bolder, and the page records the largest lie of each kind that
+escaped you. Five times in a journey, you can test a suspect with a *sunline*, which is the sun's ray
+over its top. It can't expose a false outline.
 
 The keys are 1 to 9 to pick, A to accuse, S for a sunline, T for the truth and N for the next camp.
-The picture can be zoomed, which a phone will need.
+A key acts once, however long it's held. The picture can be zoomed, which a phone will need.
 
     stet run --watch    # serves the page, and needs Node 22.15 or later
     stet test           # the page's tests need Chromium
-    stet test --scripts # adds test/failing_browser.py, which needs Python 3 too
+    stet test --scripts # adds the scripts in test/, which need Python 3 too
     stet prove
 
 It's written in Stet, whose pages are experimental. It has been tried only in Chromium.
@@ -67,6 +68,21 @@ every scene as it's made, and it's proved that no scene exists that didn't pass.
 in the replay's lists of shadows the honest ones never change, and that the false one starts as the
 lie, stays between the two, and ends as the truth. The measuring, that the other lines meet the sun,
 that no shadow runs on a meter past the start of its line, and all of the drawing are only tested.
+That includes the ring at the end of a false direction's or length's line. Where it would touch the
+sun, it shrinks and the line runs a little past, so that there's clear sky between them.
+
+**The fill marks only ground that the lie changed.** It shows with "The lie" after the verdict on an
+outline, and never covers a figure or a number. This is only tested, pixel by pixel against paintings
+of the lie and the truth.
+
+**Until the verdict, only the shadows and the sunlines tell of the lie.** The hunt's panel is tested to
+read the same for each kind. The code that pans is given one figure, and isn't told who lies.
+
+**A catch makes the next lie one level subtler, and an escape makes it one level bolder.** Giving up is
+an escape, and both stop at the ends of the nine levels. It's proved that the lie in each camp's plan
+has the size for the level that the earlier verdicts lead to, and that each level's lies are smaller
+than the last's. The sizes themselves, the number of figures, and that a seed goes on giving the same
+camps are only tested.
 
 **The record is right.** It's proved that:
 
@@ -87,18 +103,26 @@ test reaches that error. A worker that can't be loaded is tried again every thre
 and for the replay, and a canvas that the browser wipes is drawn again. The rest is only tested, the
 workers and the canvas by a script that plays the built site.
 
+**The page can be read, and played by keyboard.** When the keyboard focuses or picks a figure, the
+picture pans until the figure and its number are in the frame, and keeps its zoom. Nothing moves if both
+are in view, or for a click or a tap. An enabled button's text has a contrast of at least 4.5 to 1,
+whether it's at rest, hovered, pressed or focused, and that goes for the figures' numbers too. All of
+this is only tested, the contrast by a script that reads screenshots.
+
 ## Choices that the brief left open
 
 - A direction's size is in degrees on the ground. A length's is a percentage of the true length on
   level ground, and an outline's is a percentage of one part's width, height or both, as of a sail or
   a hump. The three are recorded apart.
 - A journey has four lies of each kind, and opens with a direction. Giving up counts as an escape.
-- A new camp or a verdict zooms the picture out, and scrolls it into view.
+- A new camp or a verdict zooms the picture out, and scrolls it into view. The page also scrolls
+  back to the picture if the keyboard reaches a figure that's out of the window.
+- The fill includes dimly lit ground, though that doesn't count toward a lie's 400 square units.
 - A session is one tab. A reload keeps the journey, and "Set out again" clears its record.
 
 ## The code
 
-It's all in site/src, apart from that script.
+It's all in site/src, apart from the scripts.
 
 | Folder | What it holds |
 |-|-|
@@ -106,7 +130,7 @@ It's all in site/src, apart from that script.
 | models | The wagons, masts and animals |
 | rules | Camps, lies, scenes, puzzles and journeys. Begin with scene.stet |
 | paint | Turns a camp into the canvas's pixels, as Wasm in workers |
-| state | The session, the painting that's under way, the replay and the keys |
+| state | The session, the painting that's under way, the replay, the zoom and the keys |
 | views | What the page shows |
 
 The page uses Stet's look, extra/zoomable, extra/data_table, and the dialog and shortcuts widgets.
