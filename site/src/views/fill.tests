@@ -24,6 +24,15 @@ fn filled_pixels(tab: BrowserTab) -> Set<(Int, Int)> {
   pixels
 }
 
+// The path has to be drawn where the canvas has those pixels.
+fn expect_to_lie_over(tab: BrowserTab, pixels: Set<(Int, Int)>) {
+  (canvas, drawn) = (tab.bounding_box(css("canvas")), tab.bounding_box(css(".fill")))
+  var left = 2400, top = 1500
+  for (x, y) in pixels { (left, top) = (min(left, x), min(top, y)) }
+  expect (canvas.x + F64(left) * canvas.width / 2400 - drawn.x).abs() < 0.1
+  expect (canvas.y + F64(top) * canvas.height / 1500 - drawn.y).abs() < 0.1
+}
+
 // For one kind of ground, how many pixels it has, and how many of those are filled.
 data Tally { all: Int = 0, filled: Int = 0 }
 
@@ -53,6 +62,7 @@ fn tally(scene: Scene, filled: Set<(Int, Int)>, in_lie: Bool, in_truth: Bool) ->
 // The part that both shadows share isn't filled, and nor is any ground that neither touches.
 fn expect_fill(tab: BrowserTab, scene: Scene, is_too_large: Bool) {
   filled = filled_pixels(tab)
+  expect_to_lie_over(tab, filled)
   changed = tally(scene, filled, is_too_large, not is_too_large)
   expect changed.all > 100 and changed.filled == changed.all
   for is_shaded in [true, false] {
