@@ -11,6 +11,9 @@ the lies subtler, misses make them bolder, and the page records the largest lie 
 escaped you. Five times in a journey, you can test a suspect with a *sunline*, which is the sun's ray
 over its top. It can't expose a false outline.
 
+"Keep watch" leaves the journey for a *watch*: a run of camps with one kind of lie, which finds how
+small a lie you can see. Its result goes into the *watch book*, which the browser keeps.
+
 The keys are 1 to 9 to pick, A to accuse, S for a sunline, T for the truth and N for the next camp.
 A key acts once, however long it's held. The picture can be zoomed, which a phone will need.
 
@@ -20,6 +23,26 @@ A key acts once, however long it's held. The picture can be zoomed, which a phon
     stet prove
 
 It's written in Stet, whose pages are experimental. It has been tried only in Chromium.
+
+## Watches
+
+- A watch has fresh camps of its own, which are made, hunted and reviewed as a journey's are. The panel
+  names the lie's kind and size, but not who lies or which way. There are no sunlines.
+- It has its own level on the journey's scale. It starts two levels bolder than the result of that
+  kind's latest watch in the book, or at the boldest if there's no such result.
+- It ends at its third escape, or its second catch on the subtlest level. Its *result* is the smallest
+  size that was caught more often than it escaped, so there may be none.
+- A tab keeps one watch of each kind. "Back to the caravan" and a reload lose nothing of it.
+- A watch goes into the book at its last verdict, from whichever tab. For each kind, the book has the
+  number of watches, the best result, the largest escape and the latest ten results. "Forget my watches"
+  empties it after asking. If it can't be read or saved, the page says so and play goes on.
+
+These must always hold:
+
+- Nothing done in a watch changes the journey's camps, verdicts, record or sunlines, and nothing done in
+  the journey changes a watch.
+- A finished watch goes into the book just once, with the result that its own verdicts give.
+- A watch's camp takes one verdict, and can't be skipped or swapped for another.
 
 ## Limits
 
