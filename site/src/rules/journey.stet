@@ -27,7 +27,7 @@ pub type Journey {
     @seed == old @seed and extends(@verdicts, old @verdicts) and extends(@sunlines, old @sunlines)
   }
 
-spec fn extends<T: Equal>(now: [T], before: [T]) -> Bool {
+pub spec fn extends<T: Equal>(now: [T], before: [T]) -> Bool {
   before.size <= now.size and now[..before.size] == before
 }
 
@@ -57,7 +57,7 @@ pub fn Journey.verdict(self) -> Verdict? { @verdicts.get(@stop()) }
 
 pub fn Journey.plan(self) -> Plan {
   // Its lie is as subtle as the verdicts on all of the earlier camps have made it.
-  claim result.lie.amount.abs() == lie_size(result.lie.fault, level_earned(@verdicts[..@stop()]))
+  claim result.lie.amount.abs() == lie_size(result.lie.fault, level_earned(0, @verdicts[..@stop()]))
 
   @plan_at(@stop())
 }
@@ -89,8 +89,7 @@ pub fn Journey.judge(edit self, puzzle: Puzzle, accused: Size?) {
   }
 
   if @phase() != :hunting or puzzle.plan != @plan() { return }
-  (scene, liar) = (puzzle.scene, puzzle.scene.liar)
-  @record(Verdict { lie: scene.lie, kind: scene.camp.figures[liar].kind, liar, accused })
+  @record(Verdict(puzzle.scene, accused))
 }
 
 fn Journey.record(edit self, verdict: Verdict) {

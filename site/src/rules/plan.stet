@@ -1,4 +1,4 @@
-// A plan says what one camp of a journey is to hold. The same plan always gives the same scene.
+// A plan says what one camp is to hold. The same plan always gives the same scene.
 import random
 import ../world/chance { either_sign }
 import ./lie { Fault, Lie }
@@ -11,12 +11,15 @@ pub type Level = Int where 0 <= it <= hardest_level
 const figure_counts: [Size] = [6, 6, 7, 7, 7, 8, 8, 8, 9]
 const fewest_figures = 3
 
-// `stop` counts a journey's camps from 0.
+// `stop` counts a journey's or a watch's camps from 0.
 pub data Plan { seed: Int, stop: Size, figure_count: Size, lie: Lie }
 
 pub fn Plan.new(seed: Int, stop: Size, level: Level) -> Plan {
+  Plan.of_kind(fault_at(seed, stop), seed, stop, level)
+}
+
+pub fn Plan.of_kind(fault: Fault, seed: Int, stop: Size, level: Level) -> Plan {
   var rng = random.stream(seed, 3 * stop)
-  fault = fault_at(seed, stop)
   lie = Lie { fault, amount: either_sign(edit rng) * lie_size(fault, level) }
   Plan { seed, stop, figure_count: figure_counts[level], lie }
 }

@@ -3,21 +3,26 @@ import json { Json }
 import ../world/figure { Kind }
 import ./lie { Fault, Lie }
 import ./plan { Level, hardest_level }
+import ./scene { Scene }
 
 // `kind` is the liar's. `accused` is none if the player gave up.
 pub data Verdict { lie: Lie, kind: Kind, liar: Size, accused: Size? }
 pub Verdict is Json
 
+pub fn Verdict.new(scene: Scene, accused: Size?) -> Verdict {
+  Verdict { lie: scene.lie, kind: scene.camp.figures[scene.liar].kind, liar: scene.liar, accused }
+}
+
 pub fn Verdict.is_caught(self) -> Bool { @accused == @liar }
 
 // A catch makes the next lie subtler and a miss makes it bolder, so the lies close in on the
 // smallest that this player can see.
-pub fn level_after(verdicts: [Verdict]) -> Level {
-  claim result == level_earned(verdicts)
+pub fn level_after(verdicts: [Verdict], start: Level = 0) -> Level {
+  claim result == level_earned(start, verdicts)
 
-  var level: Level = 0
+  var level = start
   for done, verdict in verdicts {
-    invariant level == level_earned(verdicts[..done])
+    invariant level == level_earned(start, verdicts[..done])
 
     level = if verdict.is_caught() { min(level + 1, hardest_level) } else { max(level - 1, 0) }
   }
@@ -25,13 +30,13 @@ pub fn level_after(verdicts: [Verdict]) -> Level {
   level
 }
 
-// A journey starts at the boldest of nine levels. Each verdict moves it by one, unless that would
-// go off the scale, and giving up is an escape like any other.
-pub spec fn level_earned(verdicts: [Verdict]) -> Int {
+// There are nine levels, and the boldest is 0. Each verdict moves the level by one, unless that
+// would go off the scale, and giving up is an escape like any other.
+pub spec fn level_earned(start: Level, verdicts: [Verdict]) -> Int {
   claim 0 <= result <= 8
 
-  latest = verdicts.last() else return 0
-  before = level_earned(verdicts[..verdicts.size - 1])
+  latest = verdicts.last() else return start
+  before = level_earned(start, verdicts[..verdicts.size - 1])
   step = match latest.accused {
     some(accused) if accused == latest.liar => 1
     some(_) | none => -1
