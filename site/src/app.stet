@@ -1,6 +1,7 @@
 import site
 import ./state/commands
 import ./state/session
+import ./views/book { WatchBook }
 import ./views/help { Help }
 import ./views/logbook { Farewell, Logbook }
 import ./views/panel { Panel }
@@ -16,18 +17,27 @@ view Page() {
   <div class="dark game" on.keydown={commands.press(event)}>
     <header>
       <h1>"The Shadow That " <em>"Lies"</em></h1>
-      <Route/>
-      <Help/>
+      if session.current is :journey(_) { <Route/> }
+      <div class="row">
+        if session.current is :watch(_) {
+          <button class="small" on.click={session.back_to_caravan()}>"Back to the caravan"</button>
+        }
+        <WatchBook/>
+        <Help/>
+      </div>
     </header>
-    if session.current.phase() == :finished {
+    if session.current is :journey(journey) and journey.phase() == :finished {
       <main class="ending">
-        <div class="stack"><Vista/><Logbook verdicts={session.current.verdicts}/></div>
-        <aside><Farewell verdicts={session.current.verdicts}/><Record/></aside>
+        <div class="stack"><Vista/><Logbook verdicts={journey.verdicts}/></div>
+        <aside><Farewell verdicts={journey.verdicts}/><Record/></aside>
       </main>
     } else {
       <main>
         <Stage/>
-        <aside><Panel/><Record/></aside>
+        <aside>
+          <Panel/>
+          if session.current is :journey(_) { <Record/> }
+        </aside>
       </main>
     }
   </div>

@@ -1,38 +1,67 @@
-// The journey that's under way. It outlasts a reload, and each tab has its own.
+// The journey and the watches that are under way. They outlast a reload, and each tab has its own.
 import storage
 import ../rules/journey { Journey }
+import ../rules/lie { Fault }
+import ../rules/plan { Plan }
 import ../rules/puzzle { Puzzle }
+import ../rules/rota { Rota }
+import ../rules/run { Run }
 
-live saved = storage.slot("journey", Journey(0), area: :tab)
+// A watch's seed lies above these, so that its camps are never a journey's.
+const journey_seeds = 1 << 32
 
-pub live current = @saved.value
+live saved_journey = storage.slot("journey", Journey(0), area: :tab)
+live saved_rota = storage.slot("watches", Rota(), area: :tab)
 
-// The figure that the player has picked out, but not yet accused.
-pub var suspect: Size? = none
+pub live journey = @saved_journey.value
+pub live rota = @saved_rota.value
+
+// The run that's in view, which is the only one that a move reaches.
+pub live current: Run = if @rota.in_view() is some(watch) { :watch(watch) } else { :journey(@journey) }
+
+// For each camp, the figure that the player has picked out, but not yet accused.
+var suspects = Map<Plan, Size>()
+pub live suspect: Size? = @suspects.get(@current.plan())
 
 task begin {
-  if @saved.found is none { set_out() }
+  if @saved_journey.found is none { set_out() }
 }
 
-pub fn set_out() {
-  @suspect = none
-  @saved.set(Journey(Random.below(1 << 32)))
+pub fn set_out() { @saved_journey.set(Journey(Random.below(journey_seeds))) }
+
+pub fn keep_watch(fault: Fault) {
+  seed = journey_seeds + Random.below(1 << 52)
+  @saved_rota.change(it => it.choose(fault, seed, 0))
 }
+
+pub fn back_to_caravan() { @saved_rota.change(it => it.leave()) }
 
 pub fn choose(figure: Size) {
-  if @current.phase() == :hunting { @suspect = figure }
+  if @current.phase() == :hunting { @suspects[@current.plan()] = figure }
 }
 
 pub fn judge(puzzle: Puzzle, accused: Size?) {
-  @saved.change(it => it.judge(puzzle, accused))
-  @suspect = none
+  match @current {
+    :journey(_) => @saved_journey.change(it => it.judge(puzzle, accused))
+    :watch(_) => {
+      now = Clock.now()
+      @saved_rota.change(it => it.judge(puzzle, accused, now))
+    }
+  }
+
+  _ = @suspects.swap_remove(puzzle.plan)
 }
 
-pub fn travel_on() { @saved.change(it => it.travel_on()) }
+pub fn travel_on() {
+  match @current {
+    :journey(_) => @saved_journey.change(it => it.travel_on())
+    :watch(_) => @saved_rota.change(it => it.travel_on())
+  }
+}
 
 pub live can_draw_sunline = @suspect is some(figure) and @current.can_draw_sunline(figure)
 
 pub fn draw_sunline() {
   figure = @suspect else return
-  @saved.change(it => it.draw_sunline(figure))
+  if @can_draw_sunline { @saved_journey.change(it => it.draw_sunline(figure)) }
 }

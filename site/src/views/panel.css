@@ -8,3 +8,4 @@ strong { color: var(--gold); font-weight: 600; }
 .muted { font-size: 0.85rem; }
 .legend { padding-left: 0.6rem; border-left: 0.6rem solid var(--changed); }
 .segmented { display: grid; grid-template-columns: 1fr 1fr; width: 100%; }
+.tally { display: flex; flex-wrap: wrap; justify-content: space-between; gap: 0 1rem; font-size: 0.85rem; }

@@ -1,7 +1,9 @@
 // What the player can do now, and what came of it.
 import ../rules/journey { camp_count }
+import ../rules/plan { hardest_level, lie_size }
 import ../rules/puzzle { Puzzle }
 import ../rules/verdict { Verdict }
+import ../rules/watch { Watch, escapes_to_end, subtlest_catches_to_end }
 import ../state/replay
 import ../state/session
 import ../state/studio
@@ -10,8 +12,17 @@ import ./words
 pub view Panel() {
   <section class="panel">
     <hgroup>
-      <p class="eyebrow">"Camp {session.current.stop() + 1} of {camp_count}"</p>
-      <h2>{words.camp_names[session.current.stop()]}</h2>
+      match session.current {
+        :journey(journey) => {
+          <p class="eyebrow">"Camp {journey.stop() + 1} of {camp_count}"</p>
+          <h2>{words.camp_names[journey.stop()]}</h2>
+        }
+        :watch(watch) => {
+          <p class="eyebrow">"Watch on {watch.fault.name}"</p>
+          <h2>"Camp {watch.stop() + 1}"</h2>
+          <Tally watch={watch}/>
+        }
+      }
     </hgroup>
     <div class="turn" aria-live="polite">
       if studio.painting is some(painting) {
@@ -24,12 +35,29 @@ pub view Panel() {
   </section>
 }
 
+// The two counts that can end a watch.
+view Tally(watch: Watch) {
+  live subtlest = words.measure(watch.fault, lie_size(watch.fault, hardest_level))
+
+  <p class="tally">
+    <span>"Escapes: {watch.escapes()} of {escapes_to_end}"</span>
+    <span>"Catches at {@subtlest}: {watch.subtlest_catches()} of {subtlest_catches_to_end}"</span>
+  </p>
+}
+
 view Hunt(puzzle: Puzzle) {
   live figures = puzzle.scene.camp.figures
+  live lie = puzzle.plan.lie
 
   <p>
     "One of these {@figures.size} shadows has the wrong "
-    <strong>"direction"</strong> ", " <strong>"length"</strong> " or " <strong>"outline"</strong>
+    if session.current is :watch(_) {
+      <strong>{@lie.fault.name}</strong>
+      ", by "
+      <strong>{words.measure(@lie.fault, @lie.size())}</strong>
+    } else {
+      <strong>"direction"</strong> ", " <strong>"length"</strong> " or " <strong>"outline"</strong>
+    }
     ". The rest are only bent by the hills."
   </p>
   <button
@@ -42,13 +70,17 @@ view Hunt(puzzle: Puzzle) {
       none => "Pick a shadow in the picture"
     }
   </button>
-  <button disabled={not session.can_draw_sunline} on.click={session.draw_sunline()}>
-    "Test it with a sunline ({session.current.sunlines_left()} left)"
-  </button>
-  <p class="muted">
-    "On any slope, an honest shadow's tip lies on the line from the sun over its object's top."
-    " A sunline can't expose a false outline, whose tip lies there too."
-  </p>
+  match session.current {
+    :journey(journey) => {
+      <button disabled={not session.can_draw_sunline} on.click={session.draw_sunline()}>
+        "Test it with a sunline ({journey.sunlines_left()} left)"
+      </button>
+      <p class="muted">
+        "{words.where_tips_lie} A sunline can't expose a false outline, whose tip lies there too."
+      </p>
+    }
+    :watch(watch) => <p class="muted">{words.advice(watch.fault)}</p>
+  }
   <button class="ghost" on.click={if is_deliberate(event) { session.judge(puzzle, none) }}>
     "I can't find it"
   </button>
@@ -78,7 +110,13 @@ view Review(verdict: Verdict) {
     <button aria-pressed={replay.shows_truth} on.click={replay.show(true)}>"The truth"</button>
   </div>
   <button class="primary" autofocus on.click={if is_deliberate(event) { session.travel_on() }}>
-    if session.current.next_plan() is none { "Open the logbook" } else { "Travel on" }
+    if session.current.next_plan() is not none {
+      "Travel on"
+    } else if session.current is :watch(_) {
+      "See the result"
+    } else {
+      "Open the logbook"
+    }
   </button>
 }
 

@@ -1,5 +1,8 @@
 import test_tabs { css }
 import ../playing { fresh_journey, resume, resume_late }
+import ../rules/lie { Fault }
+import ../rules/watch { played }
+import ../watching { resume_watch }
 
 with test_tabs
 
@@ -24,4 +27,45 @@ test "the hunt's panel reads the same whatever the lie, with a sunline on the li
     sunline_advice,
   ]
   expect tab.count(css(".camp svg *")) == 1 and tab.count(css(".sunline")) == 1
+}
+
+test "a watch's panel has the lie's kind and size, and reads the same whichever way it goes" {
+  set_time_limit(180s)
+  (fault, size, subtlest, advice) = each(
+    (
+      Fault.direction,
+      "28°",
+      "5°",
+      "On any slope, an honest shadow's tip lies on the line from the sun over its object's top.",
+    ),
+    (
+      Fault.length,
+      "55%",
+      "20%",
+      "On any slope, an honest shadow's tip lies on the line from the sun over its object's top.",
+    ),
+    (
+      Fault.outline,
+      "70%",
+      "30%",
+      "Look for a sail, a hump or some other part whose shadow is too large or too small.",
+    ),
+  )
+  var signs = Set<Bool>()
+  for seed in [1, 3] {
+    var watch = played(Watch(fault, seed, 1), "CE")
+    watch.travel_on()
+    signs.add(watch.plan().lie.amount > 0)
+    expect resume_watch(watch).texts(css(".panel :is(h2, p, button)")) == [
+      "Watch on {fault.name}",
+      "Camp 3",
+      "Escapes: 1 of 3 Catches at {subtlest}: 0 of 2",
+      "One of these 6 shadows has the wrong {fault.name}, by {size}. The rest are only bent by the hills.",
+      "Pick a shadow in the picture",
+      advice,
+      "I can't find it",
+    ]
+  }
+
+  expect signs.size == 2
 }

@@ -7,7 +7,7 @@ import ../state/session
 import ./words
 
 pub view Record() {
-  live verdicts = session.current.verdicts
+  live verdicts = session.journey.verdicts
 
   <section class="record" aria-label="Your record">
     for fault in Fault.all {
@@ -43,7 +43,7 @@ view Extreme(term: Str, fault: Fault, size: Int?, ...div) {
 // Each lie so far is a dot, on a scale from nothing up to the boldest of its kind.
 view Scale(fault: Fault) {
   <div class="scale" aria-hidden="true">
-    for i, verdict in session.current.verdicts key i {
+    for i, verdict in session.journey.verdicts key i {
       if verdict.lie.fault != fault { continue }
       <span
         class={if verdict.is_caught() { "dot caught" } else { "dot escaped" }}
@@ -56,12 +56,12 @@ view Scale(fault: Fault) {
 pub view Route() {
   <ol class="route" aria-label="The journey">
     for stop in 0..camp_count {
-      verdict = session.current.verdicts.get(stop)
+      verdict = session.journey.verdicts.get(stop)
       <li
         class="dot"
         class.caught={verdict?.is_caught() == true}
         class.escaped={verdict?.is_caught() == false}
-        class.here={stop == session.current.stop()}
+        class.here={stop == session.journey.stop()}
         title="{words.camp_names[stop]}: {verdict.map(it => words.outcome(it)) else "To come"}"
       ></li>
     }

@@ -1,5 +1,6 @@
 // How the page speaks of camps and lies.
 import ../rules/lie { Fault, Lie }
+import ../rules/run { Run }
 import ../rules/verdict { Verdict }
 
 pub const camp_names: [Str] = [
@@ -7,6 +8,21 @@ pub const camp_names: [Str] = [
   "The Slow Dunes", "Mirror Flats", "Brass Hollow", "Owl-light Moor",
   "Ember Sands", "The Dry Sea", "Long Amber", "Night's Edge",
 ]
+
+// A watch's camps have only numbers.
+pub fn destination(run: Run) -> Text {
+  match run {
+    :journey(journey) => camp_names[journey.stop()]
+    :watch(watch) => "camp {watch.stop() + 1} of the watch"
+  }
+}
+
+pub const where_tips_lie = "On any slope, an honest shadow's tip lies on the line from the sun over its object's top."
+
+pub table advice(fault: Fault) -> Str {
+  :direction or :length => where_tips_lie
+  :outline => "Look for a sail, a hump or some other part whose shadow is too large or too small."
+}
 
 pub fn what_was_wrong(verdict: Verdict) -> Text {
   (kind, error) = (verdict.kind, how_wrong(verdict.lie))
