@@ -3,7 +3,7 @@ import ./state/commands
 import ./state/session
 import ./views/book { WatchBook }
 import ./views/help { Help }
-import ./views/logbook { Farewell, Logbook }
+import ./views/logbook { Farewell, Logbook, Outcome }
 import ./views/panel { Panel }
 import ./views/record { Record, Route }
 import ./views/stage { Stage, Vista }
@@ -26,10 +26,18 @@ view Page() {
         <Help/>
       </div>
     </header>
-    if session.current is :journey(journey) and journey.phase() == :finished {
-      <main class="ending">
-        <div class="stack"><Vista/><Logbook verdicts={journey.verdicts}/></div>
-        <aside><Farewell verdicts={journey.verdicts}/><Record/></aside>
+    if session.current.phase() == :finished {
+      <main class="ending" key={session.current.plan()}>
+        <div class="stack"><Vista/><Logbook run={session.current}/></div>
+        <aside>
+          match session.current {
+            :journey(journey) => {
+              <Farewell verdicts={journey.verdicts}/>
+              <Record/>
+            }
+            :watch(watch) => <Outcome watch={watch}/>
+          }
+        </aside>
       </main>
     } else {
       <main>

@@ -22,6 +22,10 @@ pub fn Run.verdict(self) -> Verdict? {
   match self { :journey(journey) => journey.verdict(); :watch(watch) => watch.verdict() }
 }
 
+pub fn Run.verdicts(self) -> List<Verdict> {
+  match self { :journey(journey) => journey.verdicts; :watch(watch) => watch.verdicts }
+}
+
 // Only a journey has sunlines.
 pub fn Run.has_sunline(self, figure: Size) -> Bool {
   self is :journey(journey) and journey.has_sunline(figure)

@@ -1,8 +1,10 @@
-// The end of a journey: every camp, and the lie that it held.
+// The end of a journey or a watch: every camp, and the lie that it held.
 import fields
 import extra/data_table
 import ../rules/journey { camp_count }
+import ../rules/run { Run }
 import ../rules/verdict { Verdict }
+import ../rules/watch { Watch }
 import ../state/session
 import ./panel { is_deliberate }
 import ./words
@@ -10,20 +12,21 @@ import ./words
 data Entry { number: Int, camp: Text, liar: Text, lie: Text, outcome: Text }
 Entry is fields.Fields
 
-fn entry(stop: Size, verdict: Verdict) -> Entry {
+fn entry(run: Run, stop: Size, verdict: Verdict) -> Entry {
   Entry {
     number: stop + 1,
-    camp: words.camp_names[stop],
+    camp: words.camp_name(run, stop),
     liar: verdict.kind.label,
     lie: words.lie_in_brief(verdict),
     outcome: words.outcome(verdict),
   }
 }
 
-pub view Logbook(verdicts: [Verdict]) {
-  live entries = List.filled_by(verdicts.size, stop => entry(stop, verdicts[stop]))
+pub view Logbook(run: Run) {
+  live verdicts = run.verdicts()
+  live entries = List.filled_by(@verdicts.size, stop => entry(run, stop, @verdicts[stop]))
   live columns = [
-    data_table.column("number", "No.", cell_class: "wide-only"),
+    data_table.column("number", "No.", hidden: run is :watch(_), cell_class: "wide-only"),
     data_table.column("camp", "Camp", sortable: false, cell_class: "card-top"),
     data_table.column("liar", "Liar"),
     data_table.column("lie", "Lie", sortable: false),
@@ -35,7 +38,7 @@ pub view Logbook(verdicts: [Verdict]) {
     view cell(row, field) {
       <span
         class.outcome={field == "outcome"}
-        class.escaped={not verdicts[row.number - 1].is_caught()}
+        class.escaped={not @verdicts[row.number - 1].is_caught()}
       >
         {@table.cell_text(row, field)}
       </span>
@@ -54,6 +57,30 @@ pub view Farewell(verdicts: [Verdict]) {
     <p>{words.reputation(@caught)}</p>
     <button class="primary" on.click={if is_deliberate(event) { session.set_out() }}>
       "Set out again"
+    </button>
+  </section>
+}
+
+pub view Outcome(watch: Watch) {
+  <section class="farewell">
+    <hgroup>
+      <p class="eyebrow">"Watch on {watch.fault.name}"</p>
+      <h2 tabindex="-1" autofocus>
+        match watch.result() {
+          some(size) => "Your result is {words.measure(watch.fault, size)}"
+          none => "No result"
+        }
+      </h2>
+    </hgroup>
+    <p>
+      if watch.result() is none {
+        "No size of lie was caught more often than it escaped."
+      } else {
+        "That's the smallest lie that you caught more often than it escaped."
+      }
+    </p>
+    <button class="primary" on.click={if is_deliberate(event) { session.keep_watch(watch.fault) }}>
+      "Keep another watch"
     </button>
   </section>
 }

@@ -1,5 +1,8 @@
+import json
 import test_tabs { css, wait }
 import ../playing { past, resume_after }
+import ../rules/watch { played }
+import ../watching { choose, play, reload, resume_watch, size_shown, watch_in }
 
 with test_tabs
 
@@ -33,4 +36,46 @@ test "the last verdict leads to a logbook of all twelve camps, and then to a cle
   expect tab.is_visible("First Well") and tab.is_visible("I can't find it")
   expect tab.texts(css(".fault-outline dd")) == ["–", "–"]
   expect not tab.overflows_horizontally(css("html"))
+}
+
+test "the longest watch ends with its result and all fourteen camps, and then offers another" {
+  set_time_limit(180s)
+  tab = resume_watch(played(Watch(:length, 5, 0), "CCCCCCCCCECEC"))
+  expect tab.texts(css(".tally")) == ["Escapes: 2 of 3 Catches at 20%: 1 of 2"]
+  expect play(tab, "C") == "20%/9" and tab.is_visible("Camp 14")
+  tab.press("n")
+  expect tab.is_focused(css("h2", text: "Your result is 25%"))
+  reload(tab)
+  expect tab.is_visible("Your result is 25%")
+  rows = tab.texts(css("tbody tr"))
+  expect rows.size == 14 and rows[0] == "Camp 1 dune ox 60% too long Caught"
+  expect rows[8..] == [
+    "Camp 9 dune ox 20% too short Caught",
+    "Camp 10 dune ox 20% too long Escaped",
+    "Camp 11 dune ox 25% too long Caught",
+    "Camp 12 dune ox 20% too long Escaped",
+    "Camp 13 dune ox 25% too short Caught",
+    "Camp 14 wind mast 20% too short Caught",
+  ]
+
+  tab.resize(390, 800)
+  expect not tab.overflows_horizontally(css("html"))
+  tab.click("Keep another watch")
+  wait(1s)
+  expect tab.is_visible("Camp 1") and tab.is_visible("Escapes: 0 of 3") and watch_in(tab).seed != 5
+  expect not tab.overflows_horizontally(css("html"))
+}
+
+test "a watch can end with no result, and be left for a journey that's at its logbook" {
+  set_time_limit(180s)
+  finished = `{"seed": 1, "verdicts": ` + json.encode(List.filled(12, past(:length, 40, 0))) + `}`
+  tab = resume_watch(played(Watch(:outline, 5, 0), "CEEG"), journey: finished)
+  tab.click("See the result")
+  expect tab.is_visible("No result") and tab.count(css("tbody tr")) == 4
+  tab.click("Back to the caravan")
+  wait(1s)
+  expect tab.is_visible("You caught 12 of 12") and tab.count(css("tbody tr")) == 12
+  expect tab.texts(css("tbody tr"))[0] == "1 First Well dune ox 40% too long Caught"
+  choose(tab, :outline)
+  expect tab.is_visible("Camp 1") and size_shown(tab) == "75%"
 }

@@ -19,7 +19,7 @@ pub view Panel() {
         }
         :watch(watch) => {
           <p class="eyebrow">"Watch on {watch.fault.name}"</p>
-          <h2>"Camp {watch.stop() + 1}"</h2>
+          <h2>{words.camp_name(session.current, watch.stop())}</h2>
           <Tally watch={watch}/>
         }
       }

@@ -34,7 +34,7 @@ pub view Stage() {
         if studio.is_stuck {
           "The camp couldn't be painted. Trying again…"
         } else {
-          "On the way to {words.destination(session.current)}…"
+          "On the way to {words.camp_name(session.current, session.current.plan().stop)}…"
         }
       </p>
     }

@@ -9,12 +9,9 @@ pub const camp_names: [Str] = [
   "Ember Sands", "The Dry Sea", "Long Amber", "Night's Edge",
 ]
 
-// A watch's camps have only numbers.
-pub fn destination(run: Run) -> Text {
-  match run {
-    :journey(journey) => camp_names[journey.stop()]
-    :watch(watch) => "camp {watch.stop() + 1} of the watch"
-  }
+// A watch's camps have only numbers, and there may be more of them than there are names.
+pub fn camp_name(run: Run, stop: Size) -> Text {
+  if run is :watch(_) { "Camp {stop + 1}" } else { camp_names[stop] }
 }
 
 pub const where_tips_lie = "On any slope, an honest shadow's tip lies on the line from the sun over its object's top."
