@@ -55,6 +55,10 @@ pub fn resume_after(verdicts: List<Verdict>, seed: Int = 1) -> BrowserTab {
   resume(`{"seed": ` + "{seed}" + `, "verdicts": ` + json.encode(verdicts) + `}`)
 }
 
+pub fn finished_journey() -> Text {
+  `{"seed": 1, "verdicts": ` + json.encode(List.filled(12, past(:length, 40, 0))) + `}`
+}
+
 // After nine catches, this journey's camps have nine figures and the subtlest lies:
 // - At stop 9, the shadow of number 1, a house wagon, is 20% too long.
 // - At stop 10, the sail of number 2, a sail wagon, is 30% too small.

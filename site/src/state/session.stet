@@ -1,11 +1,13 @@
 // The journey and the watches that are under way. They outlast a reload, and each tab has its own.
 import storage
+import ../rules/book { Standing, time_of_next }
 import ../rules/journey { Journey }
 import ../rules/lie { Fault }
 import ../rules/plan { Plan }
 import ../rules/puzzle { Puzzle }
 import ../rules/rota { Rota }
 import ../rules/run { Run }
+import ./shelf
 
 // A watch's seed lies above these, so that its camps are never a journey's.
 const journey_seeds = 1 << 32
@@ -27,11 +29,21 @@ task begin {
   if @saved_journey.found is none { set_out() }
 }
 
+task file_finished_watches {
+  restart on @rota.unfiled
+
+  finished = copy @rota.unfiled
+  if finished.is_empty() { return }
+  await shelf.file(finished)
+  @saved_rota.change(it => it.clear_unfiled())
+}
+
 pub fn set_out() { @saved_journey.set(Journey(Random.below(journey_seeds))) }
 
 pub fn keep_watch(fault: Fault) {
   seed = journey_seeds + Random.below(1 << 52)
-  @saved_rota.change(it => it.choose(fault, seed, 0))
+  start = Standing(shelf.entries, fault).start(fault)
+  @saved_rota.change(it => it.choose(fault, seed, start))
 }
 
 pub fn back_to_caravan() { @saved_rota.change(it => it.leave()) }
@@ -44,8 +56,8 @@ pub fn judge(puzzle: Puzzle, accused: Size?) {
   match @current {
     :journey(_) => @saved_journey.change(it => it.judge(puzzle, accused))
     :watch(_) => {
-      now = Clock.now()
-      @saved_rota.change(it => it.judge(puzzle, accused, now))
+      finished_at = time_of_next(shelf.entries, Clock.now())
+      @saved_rota.change(it => it.judge(puzzle, accused, finished_at))
     }
   }
 

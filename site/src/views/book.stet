@@ -1,7 +1,10 @@
-// The watch book, where a watch is chosen.
+// The watch book, which has the results so far, and where a watch is chosen.
 import widgets/dialog
+import ../rules/book { Standing, level_of }
 import ../rules/lie { Fault }
+import ../rules/plan { lie_size }
 import ../state/session
+import ../state/shelf
 import ./words
 
 pub view WatchBook() {
@@ -24,7 +27,10 @@ pub view WatchBook() {
     <dialog.Dialog class="book" aria-label="The watch book" on.close={@is_open = false}>
       <div class="stack">
         <h2 tabindex="-1" autofocus>"The watch book"</h2>
-        <p class="muted">"Keep watch on one kind of lie, and find how small a one you can see."</p>
+        <p class="muted">
+          "Keep watch on one kind of lie, and find how small a one you can see."
+          " The bars are your latest ten results, oldest first. A taller bar is a subtler lie."
+        </p>
         <div class="kinds">
           for fault in Fault.all { <Kind fault={fault} on.choose={keep_watch(fault)}/> }
         </div>
@@ -40,14 +46,52 @@ pub view WatchBook() {
 }
 
 view Kind(fault: Fault, on.choose) {
+  live standing = Standing(shelf.entries, fault)
+  live first_lie = words.measure(fault, lie_size(fault, @standing.start(fault)))
+
   <section class="kind kind-{fault.name}" aria-label={words.title(fault)}>
     <h3>{words.title(fault)}</h3>
-    <button class="primary" on.click={on.choose()}>
-      if session.rota.under_way(fault) is none {
+    <dl>
+      <div><dt>"Watches"</dt><dd>{@standing.count}</dd></div>
+      <div>
+        <dt>"Best result"</dt><dd class="best">{words.measure_or_dash(fault, @standing.best)}</dd>
+      </div>
+      <div>
+        <dt>"Largest escaped"</dt>
+        <dd class="escaped">{words.measure_or_dash(fault, @standing.largest_escaped)}</dd>
+      </div>
+    </dl>
+    <Progress fault={fault} results={@standing.latest}/>
+    if session.rota.under_way(fault) is some(watch) {
+      <p class="muted next">"You left a watch at camp {watch.stop() + 1}."</p>
+      <button class="primary" on.click={on.choose()}>"Resume the watch on {fault.name}"</button>
+    } else {
+      <p class="muted next">"The next watch starts at {@first_lie}."</p>
+      <button class="primary" disabled={shelf.is_loading} on.click={on.choose()}>
         "Keep watch on {fault.name}"
-      } else {
-        "Resume the watch on {fault.name}"
-      }
-    </button>
+      </button>
+    }
   </section>
+}
+
+// Each result is a bar, which is a step taller for each level that it's subtler.
+view Progress(fault: Fault, results: [Int?]) {
+  if results.is_empty() {
+    <p class="progress unwritten muted">"No watches yet"</p>
+    return
+  }
+
+  <ol class="progress" aria-label="The latest results, oldest first">
+    for i, found in results key i {
+      <li>
+        if found is some(size) {
+          <span class="bar" style.height="{(level_of(fault, size) + 1) * 8}px"></span>
+          {words.measure(fault, size)}
+        } else {
+          <span class="bar none" role="img" aria-label="No result"></span>
+          <span aria-hidden="true">"–"</span>
+        }
+      </li>
+    }
+  </ol>
 }

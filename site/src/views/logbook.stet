@@ -6,6 +6,7 @@ import ../rules/run { Run }
 import ../rules/verdict { Verdict }
 import ../rules/watch { Watch }
 import ../state/session
+import ../state/shelf
 import ./panel { is_deliberate }
 import ./words
 
@@ -79,7 +80,11 @@ pub view Outcome(watch: Watch) {
         "That's the smallest lie that you caught more often than it escaped."
       }
     </p>
-    <button class="primary" on.click={if is_deliberate(event) { session.keep_watch(watch.fault) }}>
+    <button
+      class="primary"
+      disabled={shelf.is_loading}
+      on.click={if is_deliberate(event) { session.keep_watch(watch.fault) }}
+    >
       "Keep another watch"
     </button>
   </section>

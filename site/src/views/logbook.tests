@@ -1,6 +1,5 @@
-import json
 import test_tabs { css, wait }
-import ../playing { past, resume_after }
+import ../playing { finished_journey, past, resume_after }
 import ../rules/watch { played }
 import ../watching { choose, play, reload, resume_watch, size_shown, watch_in }
 
@@ -68,8 +67,7 @@ test "the longest watch ends with its result and all fourteen camps, and then of
 
 test "a watch can end with no result, and be left for a journey that's at its logbook" {
   set_time_limit(180s)
-  finished = `{"seed": 1, "verdicts": ` + json.encode(List.filled(12, past(:length, 40, 0))) + `}`
-  tab = resume_watch(played(Watch(:outline, 5, 0), "CEEG"), journey: finished)
+  tab = resume_watch(played(Watch(:outline, 5, 0), "CEEG"), journey: finished_journey())
   tab.click("See the result")
   expect tab.is_visible("No result") and tab.count(css("tbody tr")) == 4
   tab.click("Back to the caravan")

@@ -36,7 +36,7 @@ pub view Record() {
 view Extreme(term: Str, fault: Fault, size: Int?, ...div) {
   <div ...>
     <dt>{term}</dt>
-    <dd>{size.map(it => words.measure(fault, it)) else "–"}</dd>
+    <dd>{words.measure_or_dash(fault, size)}</dd>
   </div>
 }
 

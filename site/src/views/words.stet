@@ -62,6 +62,10 @@ pub table title(fault: Fault) -> Str {
   :outline   => "Outline"
 }
 
+pub fn measure_or_dash(fault: Fault, size: Int?) -> Text {
+  size.map(it => measure(fault, it)) else "–"
+}
+
 pub fn measure(fault: Fault, size: Int) -> Text {
   if fault == :direction { "{size}°" } else { "{size}%" }
 }

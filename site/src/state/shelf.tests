@@ -1,0 +1,63 @@
+// The watch book, from several tabs and over reloads.
+import test_tabs { css, wait }
+import ../playing { fresh_journey, resume }
+import ../rules/watch { Watch, played }
+import ../watching {
+  choose, play, reload, resume_watch, size_shown, standing, watch_in,
+}
+
+with test_tabs
+
+test "a watch goes into the book at its last verdict, and the next starts from its result" {
+  set_time_limit(600s)
+  first = resume(fresh_journey)
+  choose(first, :direction)
+  expect play(first, "CCCCECGC") == "34°/6 28°/6 23°/7 19°/7 15°/7 19°/7 15°/7 19°/7"
+  expect standing(first, :direction) == "0 – – |  | You left a watch at camp 8."
+  first.click("Back to the watch")
+  expect play(first, "E") == "15°/7"
+  first.click("See the result")
+  expect first.is_visible("Your result is 19°")
+  expect standing(first, :direction) == "1 19° 15° | 19° | The next watch starts at 28°."
+  first.close()
+
+  tab = resume(fresh_journey)
+  expect standing(tab, :direction) == "1 19° 15° | 19° | The next watch starts at 28°."
+  expect standing(tab, :length) == "0 – – |  | The next watch starts at 60%."
+  expect standing(tab, :outline) == "0 – – |  | The next watch starts at 75%."
+  choose(tab, :direction)
+  expect play(tab, "CCCCEEE") == "28°/6 23°/7 19°/7 15°/7 12°/8 15°/7 19°/7"
+  tab.click("See the result")
+  expect tab.is_visible("Your result is 23°")
+  expect standing(tab, :direction) == "2 19° 19° | 19° 23° | The next watch starts at 34°."
+}
+
+test "another tab's result leaves a watch's start alone, and both tabs' watches count" {
+  set_time_limit(300s)
+  first = resume(fresh_journey)
+  choose(first, :direction)
+  begun = watch_in(first)
+  second = resume_watch(played(Watch(:direction, 5, 0), "CCCCECEC"))
+  expect play(second, "E") == "15°/7"
+  second.click("See the result")
+
+  reload(first)
+  expect watch_in(first) == begun and play(first, "EEE") == "34°/6 34°/6 34°/6"
+  first.click("See the result")
+  for tab in [first, second] {
+    expect standing(tab, :direction) == "2 19° 34° | 19° – | The next watch starts at 34°."
+  }
+}
+
+test "tabs that finish at once all count, but two copies of one watch count once" {
+  set_time_limit(300s)
+  tabs = [5, 6, 6].map(seed => {
+    var watch = played(Watch(:length, seed, 0), "CCEE")
+    watch.travel_on()
+    resume_watch(watch)
+  })
+
+  for tab in tabs { tab.click("I can't find it") }
+  wait(1s)
+  for tab in tabs { expect standing(tab, :length).starts_with("2 – 60% | – – |") }
+}
