@@ -1,4 +1,5 @@
 import site
+import widgets/dialog
 import ./state/commands
 import ./state/session
 import ./views/book { WatchBook }
@@ -48,5 +49,6 @@ view Page() {
         </aside>
       </main>
     }
+    <dialog.ConfirmDialog/>
   </div>
 }

@@ -71,13 +71,23 @@ pub fn play(tab: BrowserTab, moves: Str) -> Text {
 // What the book says of one kind, as in "2 19° 34° | 19° – | The next watch starts at 34°."
 pub fn standing(tab: BrowserTab, fault: Fault) -> Text {
   if not tab.is_visible("The watch book") { open_book(tab) }
-  ["dd", "li", ".next"].map(part => tab.texts(css(".kind-{fault.name} {part}")).join(" ")).join(" | ")
+  ["dd", "li", ".next"]
+    .map(part => tab.texts(css(".kind-{fault.name} {part}")).join(" "))
+    .join(" | ")
 }
 
-// Puts watches in the book after all others, as another tab would. Each is a result and a largest escape.
+// Puts watches in the book after all others, as another tab would. Each is a result and a largest
+// escape.
 pub fn write_in_book(tab: BrowserTab, fault: Fault, watches: [(Int?, Int?)]) {
   for seed, (result, largest_escaped) in watches {
-    entry = Entry { fault, seed, result, largest_escaped, finished_at: Moment.from_ms(4_000_000_000_000) + 1s * seed }
+    entry = Entry {
+      fault,
+      seed,
+      result,
+      largest_escaped,
+      finished_at: Moment.from_ms(4_000_000_000_000) + 1s * seed,
+    }
+
     tab.store_file("watch-book/{entry.key()}", json.encode(entry).bytes)
   }
 

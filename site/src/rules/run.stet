@@ -7,23 +7,38 @@ import ./watch { Watch }
 pub type Run = journey(Journey) | watch(Watch)
 
 pub fn Run.phase(self) -> Phase {
-  match self { :journey(journey) => journey.phase(); :watch(watch) => watch.phase() }
+  match self {
+    :journey(journey) => journey.phase()
+    :watch(watch) => watch.phase()
+  }
 }
 
 pub fn Run.plan(self) -> Plan {
-  match self { :journey(journey) => journey.plan(); :watch(watch) => watch.plan() }
+  match self {
+    :journey(journey) => journey.plan()
+    :watch(watch) => watch.plan()
+  }
 }
 
 pub fn Run.next_plan(self) -> Plan? {
-  match self { :journey(journey) => journey.next_plan(); :watch(watch) => watch.next_plan() }
+  match self {
+    :journey(journey) => journey.next_plan()
+    :watch(watch) => watch.next_plan()
+  }
 }
 
 pub fn Run.verdict(self) -> Verdict? {
-  match self { :journey(journey) => journey.verdict(); :watch(watch) => watch.verdict() }
+  match self {
+    :journey(journey) => journey.verdict()
+    :watch(watch) => watch.verdict()
+  }
 }
 
 pub fn Run.verdicts(self) -> List<Verdict> {
-  match self { :journey(journey) => journey.verdicts; :watch(watch) => watch.verdicts }
+  match self {
+    :journey(journey) => journey.verdicts
+    :watch(watch) => watch.verdicts
+  }
 }
 
 // Only a journey has sunlines.

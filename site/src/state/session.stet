@@ -19,7 +19,11 @@ pub live journey = @saved_journey.value
 pub live rota = @saved_rota.value
 
 // The run that's in view, which is the only one that a move reaches.
-pub live current: Run = if @rota.in_view() is some(watch) { :watch(watch) } else { :journey(@journey) }
+pub live current: Run = if @rota.in_view() is some(watch) {
+  :watch(watch)
+} else {
+  :journey(@journey)
+}
 
 // For each camp, the figure that the player has picked out, but not yet accused.
 var suspects = Map<Plan, Size>()
@@ -44,6 +48,12 @@ pub fn keep_watch(fault: Fault) {
   seed = journey_seeds + Random.below(1 << 52)
   start = Standing(shelf.entries, fault).start(fault)
   @saved_rota.change(it => it.choose(fault, seed, start))
+}
+
+// An entry that's still waiting to be saved goes too, or a reload would bring it back.
+pub fn forget_watches() {
+  @saved_rota.change(it => it.clear_unfiled())
+  shelf.empty()
 }
 
 pub fn back_to_caravan() { @saved_rota.change(it => it.leave()) }

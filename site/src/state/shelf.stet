@@ -18,3 +18,7 @@ pub fn file(finished: [Entry]) {
 
   await until @book.is_saved
 }
+
+pub fn empty() {
+  for key in @book.all.keys() + @book.unreadable { @book.remove(key) }
+}

@@ -1,10 +1,8 @@
 // The watch book, from several tabs and over reloads.
-import test_tabs { css, wait }
+import test_tabs { BrowserTab, css, wait }
 import ../playing { fresh_journey, resume }
 import ../rules/watch { Watch, played }
-import ../watching {
-  choose, play, reload, resume_watch, size_shown, standing, watch_in,
-}
+import ../watching { choose, play, reload, resume_watch, size_shown, standing, watch_in }
 
 with test_tabs
 
@@ -60,4 +58,32 @@ test "tabs that finish at once all count, but two copies of one watch count once
   for tab in tabs { tab.click("I can't find it") }
   wait(1s)
   for tab in tabs { expect standing(tab, :length).starts_with("2 – 60% | – – |") }
+}
+
+fn forget(tab: BrowserTab, answer: Str) {
+  tab.click("Forget my watches")
+  wait(1s)
+  tab.click(answer)
+  wait(1s)
+}
+
+test "reloads don't enter a watch again, even once the book has been forgotten" {
+  set_time_limit(400s)
+  other = resume(fresh_journey)
+  choose(other, :length)
+  unfinished = watch_in(other)
+  tab = resume_watch(played(Watch(:outline, 5, 0), "CECE"))
+  expect play(tab, "E") == "75%/6" and tab.is_visible("See the result")
+  written = "1 75% 75% | 75% |"
+  expect standing(other, :outline).starts_with(written)
+  for _ in 0..2 { reload(tab) }
+  expect standing(tab, :outline).starts_with(written)
+
+  forget(other, "Keep them")
+  expect standing(other, :outline).starts_with(written)
+  forget(other, "Forget them")
+  for it in [other, tab] { expect standing(it, :outline).starts_with("0 – – |  |") }
+  for it in [other, tab] { reload(it) }
+  expect tab.is_visible("See the result") and watch_in(other) == unfinished
+  for it in [other, tab] { expect standing(it, :outline).starts_with("0 – – |  |") }
 }

@@ -39,10 +39,27 @@ pub view WatchBook() {
             <button on.click={@is_open = false}>"Back to the watch"</button>
           }
           <button on.click={back_to_caravan()}>"Back to the caravan"</button>
+          <button class="ghost end" disabled={shelf.is_loading} on.click={ask_to_forget()}>
+            "Forget my watches"
+          </button>
         </div>
       </div>
     </dialog.Dialog>
   }
+}
+
+action ask_to_forget() {
+  skip if running
+
+  is_agreed = await dialog.confirm(
+    "Forget all of your watches?",
+    detail: "This empties the watch book for good. Unfinished watches are kept.",
+    accept: "Forget them",
+    decline: "Keep them",
+    is_destructive: true,
+  )
+
+  if is_agreed { session.forget_watches() }
 }
 
 view Kind(fault: Fault, on.choose) {

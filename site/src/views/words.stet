@@ -14,11 +14,12 @@ pub fn camp_name(run: Run, stop: Size) -> Text {
   if run is :watch(_) { "Camp {stop + 1}" } else { camp_names[stop] }
 }
 
-pub const where_tips_lie = "On any slope, an honest shadow's tip lies on the line from the sun over its object's top."
+pub const where_tips_lie =
+  "On any slope, an honest shadow's tip lies on the line from the sun over its object's top."
 
 pub table advice(fault: Fault) -> Str {
   :direction or :length => where_tips_lie
-  :outline => "Look for a sail, a hump or some other part whose shadow is too large or too small."
+  :outline              => "Look for a sail, a hump or some other part whose shadow is too large or too small."
 }
 
 pub fn what_was_wrong(verdict: Verdict) -> Text {
