@@ -2,7 +2,7 @@ import site
 import widgets/dialog
 import ./state/commands
 import ./state/session
-import ./views/book { WatchBook }
+import ./views/book { Trouble, WatchBook }
 import ./views/help { Help }
 import ./views/logbook { Farewell, Logbook, Outcome }
 import ./views/panel { Panel }
@@ -36,7 +36,10 @@ view Page() {
               <Farewell verdicts={journey.verdicts}/>
               <Record/>
             }
-            :watch(watch) => <Outcome watch={watch}/>
+            :watch(watch) => {
+              <Outcome watch={watch}/>
+              <Trouble/>
+            }
           }
         </aside>
       </main>
@@ -45,7 +48,7 @@ view Page() {
         <Stage/>
         <aside>
           <Panel/>
-          if session.current is :journey(_) { <Record/> }
+          if session.current is :journey(_) { <Record/> } else { <Trouble/> }
         </aside>
       </main>
     }

@@ -3,10 +3,13 @@
 import storage
 import ../rules/book { Entry }
 
-live book = storage.records<Entry>("watch-book")
+live book = storage.records<Entry>("watch-book", shows_notice: false)
 
 pub live entries = @book.all.values()
 pub live is_loading = @book.is_loading
+pub live is_unavailable = @book.is_unavailable
+pub live unreadable_count = @book.unreadable.size
+pub live has_failed = @book.has_failed
 
 // Waits until they're saved. An entry that's there already stays as it is, since it may have been
 // saved just before a reload, or by a copy of this tab.

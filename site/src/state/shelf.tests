@@ -1,8 +1,10 @@
 // The watch book, from several tabs and over reloads.
-import test_tabs { BrowserTab, css, wait }
+import test_tabs { BrowserTab, css, role, wait }
 import ../playing { fresh_journey, resume }
 import ../rules/watch { Watch, played }
-import ../watching { choose, play, reload, resume_watch, size_shown, standing, watch_in }
+import ../watching {
+  choose, open_book, write_in_book, play, reload, resume_watch, size_shown, standing, watch_in,
+}
 
 with test_tabs
 
@@ -86,4 +88,44 @@ test "reloads don't enter a watch again, even once the book has been forgotten" 
   for it in [other, tab] { reload(it) }
   expect tab.is_visible("See the result") and watch_in(other) == unfinished
   for it in [other, tab] { expect standing(it, :outline).starts_with("0 – – |  |") }
+}
+
+const unsaved =
+  "The watch book couldn't be saved, so its latest changes may be lost. You can still keep watch."
+
+test "a book that can't be saved says so, and a reload enters the watch once there's room" {
+  set_time_limit(300s)
+  tab = resume_watch(played(Watch(:direction, 5, 0), "CCCCECEC"))
+  tab.click("Travel on")
+  wait(1s)
+  expect tab.count(role(:alert)) == 0
+  tab.set_storage_full(true)
+  expect play(tab, "E") == "15°/7"
+  expect tab.is_visible(unsaved)
+  tab.click("See the result")
+  expect tab.is_visible("Your result is 19°") and tab.is_visible(unsaved)
+  tab.click("Keep another watch")
+  wait(1s)
+  expect size_shown(tab) == "28°"
+
+  tab.set_storage_full(false)
+  expect play(tab, "G") == "28°/6"
+  reload(tab)
+  expect not tab.is_visible(unsaved)
+  expect standing(resume(fresh_journey), :direction).starts_with("1 19° 15° | 19° |")
+}
+
+test "a watch that can't be read is reported, spoils no other, and can be forgotten" {
+  set_time_limit(180s)
+  tab = resume(fresh_journey)
+  tab.store_file("watch-book/length-7", `{"fault": "height"}`.bytes)
+  write_in_book(tab, :length, [(25, 20)])
+  expect standing(tab, :length) == "1 25% 20% | 25% | The next watch starts at 35%."
+  damaged = "1 watch in the book can't be read. You can still keep watch."
+  expect tab.is_visible(damaged)
+  choose(tab, :length)
+  expect size_shown(tab) == "35%" and tab.is_visible(damaged)
+  open_book(tab)
+  forget(tab, "Forget them")
+  expect not tab.is_visible(damaged) and tab.stored_file("watch-book/length-7") is none
 }

@@ -31,6 +31,8 @@ pub view WatchBook() {
           "Keep watch on one kind of lie, and find how small a one you can see."
           " The bars are your latest ten results, oldest first. A taller bar is a subtler lie."
         </p>
+        if shelf.is_loading { <p role="status">"Opening the book…"</p> }
+        <Trouble/>
         <div class="kinds">
           for fault in Fault.all { <Kind fault={fault} on.choose={keep_watch(fault)}/> }
         </div>
@@ -45,6 +47,23 @@ pub view WatchBook() {
         </div>
       </div>
     </dialog.Dialog>
+  }
+}
+
+pub view Trouble() {
+  if shelf.is_unavailable {
+    <p class="alert warning" role="alert">
+      "The watch book can't be read. You can still keep watch."
+    </p>
+  } else if shelf.unreadable_count > 0 {
+    <p class="alert warning" role="alert">
+      "{shelf.unreadable_count.with_noun("watch", "watches")} in the book can't be read. You can still keep watch."
+    </p>
+  }
+  if shelf.has_failed {
+    <p class="alert warning" role="alert">
+      "The watch book couldn't be saved, so its latest changes may be lost. You can still keep watch."
+    </p>
   }
 }
 
