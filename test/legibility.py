@@ -122,6 +122,25 @@ def every_button_can_be_read(browser, address):
         sys.exit("These have a contrast under 4.5:\n" + "\n".join(faint))
 
 
+def watch_buttons_can_be_read(browser, address):
+    tab = resume(browser, address, 0)
+    tab.click("Keep watch")
+    tab.wait_until("named('Keep watch on length')?.disabled == false")
+    faint = faint_buttons(tab, "dialog button")
+    tab.click("Forget my watches")
+    tab.wait_for("Keep them")
+    faint += faint_buttons(tab, ".confirm button")
+    tab.click("Keep them")
+    tab.click("Keep watch on length")
+    for label in ["Travel on", "Travel on", "See the result"]:
+        tab.click("I can't find it")
+        tab.click(label)
+    tab.wait_for("Keep another watch")
+    faint += faint_buttons(tab, ":is(header, aside) button")
+    if faint:
+        sys.exit("These have a contrast under 4.5:\n" + "\n".join(faint))
+
+
 def box_of(tab, selector):
     return tab.run(f"document.querySelector('{selector}').getBoundingClientRect().toJSON()")
 
@@ -162,6 +181,7 @@ def subtle_fill_can_be_seen(browser, address):
 run_checks([
     every_button_can_be_read,
     gold_buttons_can_be_read,
+    watch_buttons_can_be_read,
     nothing_blue_touches_the_sun,
     subtle_fill_can_be_seen,
 ])

@@ -1,4 +1,4 @@
-import test_tabs { css, wait }
+import test_tabs { BrowserTab, css, wait }
 import ../playing { finished_journey, fresh_journey, resume }
 import ../rules/watch { Watch, played }
 import ../watching { play, resume_watch, standing, write_in_book }
@@ -39,4 +39,51 @@ test "the book's best and largest escape outlast the ten shown, and setting out 
   tab.click("Set out again")
   wait(1s)
   expect tab.is_visible("First Well") and standing(tab, :outline) == written
+}
+
+// Goes to a button with Tab, and presses Enter on it.
+fn reach(tab: BrowserTab, label: Str) {
+  for _ in 0..30 {
+    if tab.texts(css("button:focus")) != [label] { tab.press("tab") }
+  }
+
+  expect tab.texts(css("button:focus")) == [label]
+  tab.press("enter")
+  wait(1s)
+}
+
+test "watches are explained, and can be kept and forgotten by keyboard in a narrow window" {
+  set_time_limit(300s)
+  tab = resume(fresh_journey)
+  tab.resize(390, 800)
+  reach(tab, "How to play")
+  expect tab.is_visible("Keeping watch") and tab.has_text(css("dialog"), "your third escape")
+  tab.press("escape")
+
+  // The camp's keys do nothing behind the book.
+  reach(tab, "Keep watch")
+  for key in ["1", "a", "escape"] { tab.press(key) }
+  expect tab.is_disabled("Pick a shadow in the picture") and tab.is_focused("Keep watch")
+
+  reach(tab, "Keep watch")
+  reach(tab, "Keep watch on length")
+  expect play(tab, "E") == "60%/6" and tab.is_focused("Travel on")
+  tab.press("t")
+  expect tab.attribute("The truth", "aria-pressed") == "true"
+  for _ in 0..2 {
+    tab.press("n")
+    wait(1s)
+    reach(tab, "I can't find it")
+    expect not tab.overflows_horizontally(css("html"))
+  }
+
+  reach(tab, "See the result")
+  reach(tab, "Watch book")
+  expect standing(tab, :length).starts_with("1 – 60% |")
+  reach(tab, "Forget my watches")
+  reach(tab, "Forget them")
+  expect standing(tab, :length).starts_with("0 – – |") and tab.is_focused("Forget my watches")
+  reach(tab, "Back to the caravan")
+  tab.press("1")
+  expect tab.is_visible("First Well") and tab.is_enabled("Accuse the house wagon")
 }

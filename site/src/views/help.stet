@@ -21,6 +21,17 @@ pub view Help() {
         </p>
         <p>"Catches make the lies subtler, and misses make them bolder."</p>
         <Keys/>
+        <h3>"Keeping watch"</h3>
+        <p>
+          "\"Keep watch\" starts a run of camps with one kind of lie, and no sunlines. It ends at "
+          "your third escape, or your second catch of the subtlest lie. Its result is the smallest "
+          "size that you caught more often than it escaped."
+        </p>
+        <p>
+          "The watch book keeps your results in this browser, and each watch starts two levels "
+          "bolder than the last result of its kind. You can go back to the caravan at any time, "
+          "and the journey and the watch will both wait for you."
+        </p>
         <button class="primary" on.click={@is_open = false}>"Back to the camp"</button>
       </div>
     </dialog.Dialog>
