@@ -1,7 +1,7 @@
 // Going to and fro between the journey and the watches.
 import test_tabs { BrowserTab, TestColor, css, wait }
 import ./playing { accuse, fresh_journey, resume, travel_on }
-import ./watching { choose, open_book, play, reload, size_shown, watch_in }
+import ./watching { choose, open_book, play, reload, size_shown, standing, watch_in }
 
 with test_tabs
 
@@ -69,4 +69,6 @@ test "each kind returns to its own camp, in its hunt or its review, and so does 
   choose(tab, :length)
   expect tab.is_visible("Camp 1") and tab.is_visible("Escapes: 1 of 3")
   expect tab.texts(css(".finding")) == finding
+  expect standing(tab, :direction) == "0 – – |  | You left a watch at camp 3."
+  expect standing(tab, :length) == "0 – – |  | You left a watch at camp 1."
 }

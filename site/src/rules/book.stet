@@ -11,6 +11,9 @@ pub data Entry { fault: Fault, seed: Int, result: Int?, largest_escaped: Int?, f
 pub Entry is Json
 
 pub fn Entry.new(watch: Watch, finished_at: Moment) -> Entry {
+  claim (result.fault, result.seed, result.result) == (watch.fault, watch.seed, watch.result())
+  claim result.largest_escaped == largest_escaped(watch.verdicts, watch.fault)
+
   Entry {
     fault: watch.fault,
     seed: watch.seed,

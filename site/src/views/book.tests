@@ -36,8 +36,10 @@ test "the book's best and largest escape outlast the ten shown, and setting out 
   expect standing(tab, :outline) == written
 
   tab.click(css("dialog button", text: "Back to the caravan"))
+  watches = tab.stored(:tab, "watches")
   tab.click("Set out again")
   wait(1s)
+  expect tab.stored(:tab, "watches") == watches
   expect tab.is_visible("First Well") and standing(tab, :outline) == written
 }
 

@@ -62,6 +62,7 @@ test "the longest watch ends with its result and all fourteen camps, and then of
   tab.click("Keep another watch")
   wait(1s)
   expect tab.is_visible("Camp 1") and tab.is_visible("Escapes: 0 of 3") and watch_in(tab).seed != 5
+  expect size_shown(tab) == "35%"
   expect not tab.overflows_horizontally(css("html"))
 }
 
