@@ -56,6 +56,8 @@ These must always hold:
   1% of camps, and in about one in 5,000 it grazes another figure, which isn't darkened.
 - **A search that finds no scene ends in an error,** and that journey can't go on. No real plan has come
   near that.
+- **A duplicated tab has a copy of each watch.** The two copies are one watch, so the book takes
+  whichever ends first, and the other's result is shown but not kept.
 
 ## The rules, and how they're kept
 
@@ -99,7 +101,8 @@ outline, and never covers a figure or a number. This is only tested, pixel by pi
 of the lie and the truth.
 
 **Until the verdict, only the shadows and the sunlines tell of the lie.** The hunt's panel is tested to
-read the same for each kind. The code that pans is given one figure, and isn't told who lies.
+read the same for each kind in a journey, and for either way of lying in a watch. The code that pans is
+given one figure, and isn't told who lies.
 
 **A catch makes the next lie one level subtler, and an escape makes it one level bolder.** Giving up is
 an escape, and both stop at the ends of the nine levels. It's proved that the lie in each camp's plan
@@ -119,6 +122,29 @@ camps are only tested.
 It's only tested that a click picks what's painted under it, and that the page passes that figure on,
 keeps the journey over a reload, and shows the right words and figures. A saved journey is checked for
 its form as it's loaded, but its verdicts are taken on trust.
+
+**A watch keeps to its rules.** It's proved that:
+
+- Each camp's lie is of the watch's kind, and has the size that its start and its earlier verdicts lead
+  to. The start is two levels bolder than the result that the book gives as the latest.
+- A camp takes one verdict, which has the lie and the liar of the scene that its plan gives. Traveling on
+  needs that verdict, and leads to the very next camp, or after the last to the result.
+- No move changes a watch's kind, seed or start, alters an earlier verdict, or replaces a watch that's
+  under way. A move in one watch leaves the other kinds' alone.
+- A watch is over just when it has three escapes or two catches of the subtlest size, and then takes no
+  more verdicts. Its result is the smallest size that was caught more often than it escaped.
+
+Every sequence of catches and escapes is also tested against a plain model, from each start that the
+book can give. The longest has fourteen camps. It's only tested that the page begins a watch at the
+book's start, that it gives each move to just the journey or the watch that's in view, which are saved
+apart, and that a reload returns to it.
+
+**The book has each watch once.** It's proved that the verdict that ends a watch makes one entry, with
+that watch's result, and that no other move makes any. It's also proved that a kind's count, best result
+and largest escape are exactly that for the entries given. Putting them in order is only tested, and so
+is all of the saving and forgetting. An entry stays in its tab until the browser has saved it, so a
+reload tries again. A script finishes three tabs' watches at once, reloads in the middle of a save, and
+refuses the page its database. Entries and saved watches are checked only for their form.
 
 **A camp doesn't get stuck.** If 300 camps have no room for a lie, the search goes on with one figure
 fewer, down to three. If even that failed, the page would report an error and not search again, and no
@@ -142,6 +168,12 @@ this is only tested, the contrast by a script that reads screenshots.
   back to the picture if the keyboard reaches a figure that's out of the window.
 - The fill includes dimly lit ground, though that doesn't count toward a lie's 400 square units.
 - A session is one tab. A reload keeps the journey, and "Set out again" clears its record.
+- The watch book opens over the page, from a journey or a watch. In its chart, a subtler result is a
+  taller bar. "Keep another watch" begins one of the same kind.
+- A watch that's left in its last review is in the book already, but choosing its kind returns to that
+  review, so that its list of camps isn't lost. Once the result has been shown, that begins a new watch.
+- Coming back to a journey or a watch keeps the figure that was picked. The picture is zoomed out and
+  shows the lie, as after a reload.
 
 ## The code
 
@@ -151,11 +183,12 @@ It's all in site/src, apart from the scripts.
 |-|-|
 | world | The sun, the camera, the terrain, and casting a ray at a figure |
 | models | The wagons, masts and animals |
-| rules | Camps, lies, scenes, puzzles and journeys. Begin with scene.stet |
+| rules | Camps, lies, scenes, puzzles, journeys, watches and the book. Begin with scene.stet |
 | paint | Turns a camp into the canvas's pixels, as Wasm in workers |
-| state | The session, the painting that's under way, the replay, the zoom and the keys |
+| state | The session, the saved book, the painting that's under way, the replay, the zoom and the keys |
 | views | What the page shows |
 
 The page uses Stet's look, extra/zoomable, extra/data_table, and the dialog and shortcuts widgets.
 It leaves the shortcuts' own help sheet, which lists only the keys that work at that moment, and
-would give each figure's number a row.
+would give each figure's number a row. The book's bars are a plain list, since there's no part for
+charts.
