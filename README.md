@@ -14,8 +14,9 @@ over its top. It can't expose a false outline.
 "Keep watch" leaves the journey for a *watch*: a run of camps with one kind of lie, which finds how
 small a lie you can see. Its result goes into the *watch book*, which the browser keeps.
 
-The keys are 1 to 9 to pick, A to accuse, S for a sunline, T for the truth and N for the next camp.
-A key acts once, however long it's held. The picture can be zoomed, which a phone will need.
+The keys are 1 to 9 to pick, Z to look closer, A to accuse, S for a sunline, T for the truth and N for
+the next camp. A key acts once, however long it's held. The picture can be zoomed, which a phone will
+need.
 
     stet run --watch    # serves the page, and needs Node 22.15 or later
     stet test           # the page's tests need Chromium
@@ -23,6 +24,23 @@ A key acts once, however long it's held. The picture can be zoomed, which a phon
     stet prove
 
 It's written in Stet, whose pages are experimental. It has been tried only in Chromium.
+
+## Looking closer
+
+- "Look closer" shows the *close-up* of the picked figure in a hunt, or of the liar in a review. If that
+  close-up is showing already, it shows the whole picture. With nobody picked, it's disabled.
+- A figure's *box* is the smallest upright rectangle that holds the figure, its number and its shadow,
+  as far as they're in the picture. In a review it holds the liar's false shadow and its true one.
+- **In a hunt, the box holds only the shadow that's drawn.** The ticket asks for both shadows without
+  saying when. But a close-up that left room for the true one would give the liar away, and until the
+  verdict only the shadows and the sunlines may tell of the lie.
+- A close-up is centered on the box, as far as the picture's edges allow. The box fills between 80% and
+  95% of the frame's width or height, whichever is tighter, unless that would zoom past 4 times.
+
+These must always hold:
+
+- A close-up cuts off no part of its figure, its number or its shadow that's in the picture.
+- Looking closer changes no pick, verdict, sunline or record.
 
 ## Watches
 
