@@ -28,6 +28,19 @@ pub fn Tile.grown(self, margin: Int) -> Tile {
   }
 }
 
+pub fn Tile.holds(self, other: Tile) -> Bool {
+  @left <= other.left and @top <= other.top and other.right <= @right and other.bottom <= @bottom
+}
+
+pub fn Tile.joined(self, other: Tile) -> Tile {
+  Tile {
+    left: min(@left, other.left),
+    top: min(@top, other.top),
+    right: max(@right, other.right),
+    bottom: max(@bottom, other.bottom),
+  }
+}
+
 // The pixels of this tile that a part of the picture touches.
 pub fn Tile.within(self, bounds: Bounds) -> Tile {
   (low, high) = (bounds.low * pixels_per_unit, bounds.high * pixels_per_unit + vec2(1, 1))

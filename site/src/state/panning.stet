@@ -21,9 +21,7 @@ pub fn show_all() { @zoom = Zoom.new() }
 // Nothing moves if the figure and its number are in view already.
 pub fn bring_into_view(figure: Figure) {
   body = Body(figure)
-
-  // A number is a little smaller than the room that's kept for it.
-  wanted = body.button().joined(body.label().grown(-2))
+  wanted = body.button().joined(body.number())
   if panned_to(wanted) != @zoom { @zoom = panned_to(wanted.grown(margin)) }
   if is_scrolled_away(wanted.low.y) or is_scrolled_away(wanted.high.y) {
     Window.scroll_into_view("stage")

@@ -53,6 +53,9 @@ pub fn Body.label(self) -> Bounds {
   Bounds.around([vec2((low.x + high.x) / 2, low.y - 22)]).grown(18)
 }
 
+// A number is a little smaller than the room that's kept for it.
+pub fn Body.number(self) -> Bounds { @label().grown(-2) }
+
 // The surface at a point of the picture. Its distance is its depth in meters.
 pub fn Body.surface(self, point: Vec2) -> Surface? {
   @seen.surface(point, Ray { from: camera.eye, along: camera.sight_through(point) })
