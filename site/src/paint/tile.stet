@@ -14,6 +14,8 @@ pub const whole_canvas = Tile { left: 0, top: 0, right: pixels_across, bottom: p
 
 pub fn Tile.width(self) -> Int { @right - @left }
 
+pub fn Tile.height(self) -> Int { @bottom - @top }
+
 pub fn Tile.area(self) -> Int { @width() * (@bottom - @top) }
 
 // Where a pixel comes in a list of the tile's rows.
