@@ -1,6 +1,8 @@
 // Which part of the picture is in its frame. Nothing in this file knows of lies.
 import browser
 import extra/zoomable { Zoom, Zoomable }
+import ../paint/framing { frame_for, most_zoom }
+import ../paint/tile { Tile, pixels_across, pixels_down }
 import ../world/bounds { Bounds }
 import ../world/camera
 import ../world/figure { Figure }
@@ -13,10 +15,30 @@ var zoom = Zoom.new()
 
 // This view is here because only a var's own file can let a widget change it.
 pub view Frame(children: view()) {
-  <Zoomable label="The camp" most={4.0} zoom={edit @zoom}>children()</Zoomable>
+  <Zoomable label="The camp" most={F64(most_zoom)} zoom={edit @zoom}>children()</Zoomable>
 }
 
 pub fn show_all() { @zoom = Zoom.new() }
+
+pub fn toggle_close_up(box: Tile) {
+  frame = frame_for(box)
+  close_up = Zoom.new(
+    scale: F64(pixels_across) / F64(frame.width()),
+    x: F64(frame.left + frame.right) / (2 * pixels_across),
+    y: F64(frame.top + frame.bottom) / (2 * pixels_down),
+  )
+
+  if is_showing(close_up) { show_all() } else { @zoom = close_up }
+  Window.scroll_into_view("stage")
+}
+
+// A zoom or a drag that has been undone leaves rounding errors. Nothing is showing while all of the
+// picture is out of the window.
+fn is_showing(wanted: Zoom) -> Bool {
+  stage = document.get_element_by_id("stage")?.get_bounding_client_rect() else return false
+  errors = [@zoom.scale - wanted.scale, @zoom.x - wanted.x, @zoom.y - wanted.y]
+  errors.all(it => it.abs() < 0.001) and stage.bottom > 0 and stage.top < F64(window.inner_height)
+}
 
 // Nothing moves if the figure and its number are in view already.
 pub fn bring_into_view(figure: Figure) {

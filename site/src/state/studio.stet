@@ -2,6 +2,7 @@
 import browser
 import shading { Vec2 }
 import worker
+import ../paint/boxes { Boxes }
 import ../paint/land { Land }
 import ../paint/mending { true_outline }
 import ../paint/picture { Picture, paint }
@@ -15,7 +16,7 @@ pub const retry_time = 3s
 
 // The pixels aren't kept in a canvas, which a browser may wipe at any time.
 pub data Strip { left: Int, image: ImageData }
-pub data Painting { puzzle: Puzzle, strips: List<Strip>, outline: List<Vec2> }
+pub data Painting { puzzle: Puzzle, strips: List<Strip>, outline: List<Vec2>, boxes: Boxes }
 
 pub fn Painting.draw(self, pen: CanvasRenderingContext2D) {
   for strip in @strips { pen.put_image_data(strip.image, strip.left, 0) }
@@ -54,9 +55,14 @@ fn painting_of(plan: Plan) -> Painting? {
   puzzle = try await worker.run(() => Puzzle(plan))
   scene = puzzle.scene
   picture = Picture { camp: scene.camp, casters: scene.casters(), land: land_of(plan) }
-  patches = await all_of(whole_canvas.strips(strip_count), strip => {
-    await worker.run(() => paint(picture, strip))
-  })
+
+  // The boxes are left to whichever worker first runs out of strips.
+  (patches, boxes) = await all(
+    () => await all_of(whole_canvas.strips(strip_count), strip => {
+      await worker.run(() => paint(picture, strip))
+    }),
+    () => await worker.run(() => Boxes(scene)),
+  )
 
   var strips = List<Strip>()
   for painted in patches {
@@ -65,7 +71,7 @@ fn painting_of(plan: Plan) -> Painting? {
   }
 
   outline = try await worker.run(() => true_outline(scene))
-  Painting { puzzle, strips, outline }
+  Painting { puzzle, strips, outline, boxes: try boxes }
 }
 
 pub fn land_of(plan: Plan) -> Land { Land.all[plan.stop % Land.all.size] }

@@ -1,4 +1,6 @@
 .stage {
+  --closer-width: 7rem;
+  position: relative;
   container-type: inline-size;
   aspect-ratio: 16 / 10;
   border-radius: var(--radius);
@@ -7,8 +9,16 @@
   box-shadow: 0 1.5rem 5rem -1.5rem #e8905a40;
 }
 
-/* The zoom buttons go below the picture, where they can't cover a shadow. */
-.stage :global(.zoomable-buttons) { inset: calc(100% + 0.5rem) 0 auto auto; }
+/* The buttons go below the picture, where they can't cover a shadow. */
+.closer {
+  position: absolute;
+  inset: calc(100% + 0.5rem) 0 auto auto;
+  width: var(--closer-width);
+  min-height: 2rem;
+  padding: 0;
+}
+
+.stage :global(.zoomable-buttons) { inset: calc(100% + 0.5rem) calc(var(--closer-width) + 0.5rem) auto auto; }
 .stage :global(.zoomable-frame) { border-radius: var(--radius); }
 
 .traveling {

@@ -4,6 +4,7 @@ import shading { Vec2, vec2 }
 import ../paint/tile { pixels_across, pixels_down }
 import ../rules/picking { shadow_at, shadow_beside }
 import ../rules/scene { Scene }
+import ../state/commands
 import ../state/panning
 import ../state/replay
 import ../state/session
@@ -29,6 +30,13 @@ pub view Stage() {
   <div class="stage" id="stage">
     if studio.painting is some(painting) {
       <panning.Frame key={painting.puzzle.plan}><Camp painting={painting}/></panning.Frame>
+      <button
+        class="small closer"
+        disabled={commands.box_of_interest() is none}
+        on.click={commands.look_closer()}
+      >
+        "Look closer"
+      </button>
     } else {
       <p class="traveling" role="status">
         if studio.is_stuck {
