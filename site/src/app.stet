@@ -11,7 +11,10 @@ import ./views/stage { Stage, Vista }
 
 const config = site.Config {
   base: "./",
-  wasm: ["site/src/rules/camp", "site/src/paint/picture", "site/src/paint/difference", "site/src/paint/boxes"],
+  wasm: [
+    "site/src/rules/camp", "site/src/paint/picture", "site/src/paint/difference",
+    "site/src/paint/boxes",
+  ],
 }
 
 view Page() {

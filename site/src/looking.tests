@@ -25,7 +25,9 @@ pub fn in_picture(tab: BrowserTab, box: BoundingBox) -> Bounds {
 }
 
 // The part of the picture that's in the frame.
-pub fn shown(tab: BrowserTab) -> Bounds { in_picture(tab, tab.bounding_box(css(".zoomable-frame"))) }
+pub fn shown(tab: BrowserTab) -> Bounds {
+  in_picture(tab, tab.bounding_box(css(".zoomable-frame")))
+}
 
 pub fn zoom(tab: BrowserTab) -> F64 {
   scale = tab.bounding_box(css("canvas")).width / tab.bounding_box(css(".zoomable-frame")).width

@@ -1,5 +1,4 @@
 // How a close-up gets on with the rest of the page.
-import shading { vec2 }
 import test_tabs { BrowserTab, css, wait }
 import ../looking { expect_view, expect_whole_picture, middle, on_desk, press_each, shown, zoom }
 import ../playing { click_at, first_scene, fresh_journey, resume, resume_after }

@@ -56,12 +56,15 @@ fn painting_of(plan: Plan) -> Painting? {
   scene = puzzle.scene
   picture = Picture { camp: scene.camp, casters: scene.casters(), land: land_of(plan) }
 
-  // The boxes are left to whichever worker first runs out of strips.
-  (patches, boxes) = await all(
+  // The boxes take longest, so they start first, and the other workers share out the rest.
+  ((boxes, outline), patches) = await all(
+    () => await all(
+      () => await worker.run(() => Boxes(scene)),
+      () => await worker.run(() => true_outline(scene)),
+    ),
     () => await all_of(whole_canvas.strips(strip_count), strip => {
       await worker.run(() => paint(picture, strip))
     }),
-    () => await worker.run(() => Boxes(scene)),
   )
 
   var strips = List<Strip>()
@@ -70,8 +73,7 @@ fn painting_of(plan: Plan) -> Painting? {
     strips.push(Strip { left: patch.tile.left, image: ImageData(patch.pixels, patch.tile.width()) })
   }
 
-  outline = try await worker.run(() => true_outline(scene))
-  Painting { puzzle, strips, outline, boxes: try boxes }
+  Painting { puzzle, strips, outline: try outline, boxes: try boxes }
 }
 
 pub fn land_of(plan: Plan) -> Land { Land.all[plan.stop % Land.all.size] }
