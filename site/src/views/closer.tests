@@ -1,4 +1,4 @@
-// The ticket's seven cases of looking closer, and the button's place.
+// The ticket's seven cases of looking closer, the button's place, and the help.
 import shading { vec2 }
 import test_tabs { css, open_blank_tab, wait }
 import ../looking {
@@ -145,4 +145,14 @@ test "the button is in line with the zoom buttons, between the picture and the p
     expect not tab.overflows_horizontally(css("html"))
       and not tab.overflows_horizontally("Look closer")
   }
+}
+
+test "the help gives Z, which does nothing behind it" {
+  set_time_limit(120s)
+  tab = on_desk(resume(fresh_journey))
+  press_each(tab, "2")
+  tab.click("How to play")
+  expect tab.texts(css(".keys > span"))[1] == "Z look closer"
+  press_each(tab, "z")
+  expect_whole_picture(tab)
 }

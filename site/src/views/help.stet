@@ -58,6 +58,7 @@ view Diagram() {
 view Keys() {
   <p class="keys muted wide-only">
     <span><KeyCaps keys="1"/>" to "<KeyCaps keys="9"/>" pick"</span>
+    <span><KeyCaps keys="z"/>" look closer"</span>
     <span><KeyCaps keys="a"/>" accuse"</span>
     <span><KeyCaps keys="s"/>" sunline"</span>
     <span><KeyCaps keys="t"/>" truth"</span>
