@@ -120,7 +120,15 @@ of the lie and the truth.
 
 **Until the verdict, only the shadows and the sunlines tell of the lie.** The hunt's panel is tested to
 read the same for each kind in a journey, and for either way of lying in a watch. The code that pans is
-given one figure, and isn't told who lies.
+given one figure or one box, and isn't told who lies. It's proved that each of a hunt's boxes is measured
+in the same way, from its figure and the shadow that's cast for it. That the page uses those boxes until
+the verdict is only tested.
+
+**A close-up cuts nothing off.** It's proved that its frame holds the whole box, stays in the picture,
+and is centered to a pixel of the canvas unless an edge stops it. It's also proved that the box fills 80%
+to 95% of it the tighter way, unless that takes a zoom over 4 or under 1, and that a review's box holds
+the boxes for both of the liar's shadows. Measuring a box is only tested, against painted pixels. So is
+that the page shows that frame, and that looking closer changes no pick, verdict, sunline or record.
 
 **A catch makes the next lie one level subtler, and an escape makes it one level bolder.** Giving up is
 an escape, and both stop at the ends of the nine levels. It's proved that the lie in each camp's plan
@@ -184,6 +192,8 @@ this is only tested, the contrast by a script that reads screenshots.
 - A journey has four lies of each kind, and opens with a direction. Giving up counts as an escape.
 - A new camp or a verdict zooms the picture out, and scrolls it into view. The page also scrolls
   back to the picture if the keyboard reaches a figure that's out of the window.
+- A close-up that has been scrolled right out of the window isn't showing, so Z brings it back and
+  doesn't zoom out.
 - The fill includes dimly lit ground, though that doesn't count toward a lie's 400 square units.
 - A session is one tab. A reload keeps the journey, and "Set out again" clears its record.
 - The watch book opens over the page, from a journey or a watch. In its chart, a subtler result is a
@@ -202,7 +212,7 @@ It's all in site/src, apart from the scripts.
 | world | The sun, the camera, the terrain, and casting a ray at a figure |
 | models | The wagons, masts and animals |
 | rules | Camps, lies, scenes, puzzles, journeys, watches and the book. Begin with scene.stet |
-| paint | Turns a camp into the canvas's pixels, as Wasm in workers |
+| paint | Turns a camp into the canvas's pixels, as Wasm in workers, and frames its close-ups |
 | state | The session, the saved book, the painting that's under way, the replay, the zoom and the keys |
 | views | What the page shows |
 
