@@ -79,103 +79,106 @@ These must always hold:
 
 ## The rules, and how they're kept
 
-The proofs are about the rules and the painter's mask. They don't cover the floating-point geometry
-or what the page shows, and they say nothing of a call that panics or never ends.
+The proofs are about the rules of play and the painter's mask, which says where shadow falls. They say
+nothing of a call that panics or never ends. Three jobs that many rules share are only tested:
 
-**Exactly one shadow is false.** It's proved that in a scene's list of shadows to cast, every entry
-but the liar's is its own figure under the camp's sun. The liar's differs in just the one way that
-its lie names, and by the stated amount, with a length rounded by less than a quarter of a percent.
-That relies on a low sun and unaltered figures, which are checked as a camp is made. A camp has only
-one terrain. It's only tested that a tip or a part then moves that far, and that the canvas shows
-this list. That test reads pixels round every shadow's edge, for each kind of lie among nine figures.
-A lie is refused if its shadow would go through a hill and come out again, which is only tested.
+- **The geometry:** where a shadow or a line falls, and every measurement of the picture.
+- **The page:** that it passes each move on to the rules, and shows what they give.
+- **Saving:** that a reload keeps the journey, the watches and the book. What's loaded is checked for
+  its form, and otherwise taken on trust.
 
-**A scene is accepted only when the altered part is visible.** This is checked for every scene as
-it's made, and it's proved that no scene exists that didn't pass. The lie has to change at least 400
+**Exactly one shadow is false.** It's proved that every shadow but the liar's is cast from its own
+figure under the camp's sun. It's also proved that the liar's is cast with the error that its lie names,
+at the stated size. A length's rounding is under a quarter of a percent. A camp has only one terrain.
+It's only tested that the liar's shadow is wrong in no second way, and that its tip or its part really
+moves that far. The same goes for refusing a lie whose shadow would go through a hill and come out again.
+
+**A scene is accepted only when the altered part is visible.** The lie has to change at least 400
 square units of the 1600 by 1000 picture. Ground doesn't count if it's out of frame, dimly lit, in
-another shadow, or behind a hill, a figure or a figure's number. The measuring tries one point in
-each square unit, and is only tested. It's compared with painted pixels for the subtlest lies in every
-land, and for scenes that only just pass. It's also only tested that the search finds a scene, which is
-tried for every lie that a journey can serve.
+another shadow, or behind a hill, a figure or a figure's number. Each scene is measured as it's made,
+and it's proved that no scene exists that didn't pass. The measuring is tested against painted pixels,
+for the subtlest lies in every land and for scenes that only just pass.
 
 **False shadows have the same color and softness as true ones.** It's proved that the painter merges
-all shadows into one mask, which is dark just where at least one of them was found to fall, and that
-two sets of shadows with the same mask give the same pixels. Finding where a shadow falls, and
-blurring and coloring the mask, are only tested. True shadows and each kind of false one are compared
-with one slow model, pixel by pixel, on rolling ground.
+all shadows into one mask, which is dark just where at least one of them was found to fall. It's also
+proved that the same mask always gives the same pixels, whoever's shadows made it. Blurring and coloring
+the mask are only tested, pixel by pixel against a slow model, for true shadows and each kind of false one.
 
 **The lines tell the truth.** Every honest line meets the sun, and a false direction's or length's
-misses it. A false outline keeps its tip, so its line meets the sun too, and the true shadow is
-traced to show the difference. The miss, and that such a tip is well off its sunline, are checked for
-every scene as it's made, and it's proved that no scene exists that didn't pass. It's also proved that
-in the replay's lists of shadows the honest ones never change, and that the false one starts as the
-lie, stays between the two, and ends as the truth. The measuring, that the other lines meet the sun,
-that no shadow runs on a meter past the start of its line, and all of the drawing are only tested.
-That includes the ring at the end of a false direction's or length's line. Where it would touch the
-sun, it shrinks and the line runs a little past, so that there's clear sky between them.
+misses it. A false outline keeps its tip, so its line meets the sun too, and the true shadow is traced
+to show the difference.
+
+- Each scene is checked as it's made: a false direction's or length's line has to miss the sun, and its
+  tip has to be well off its sunline. It's proved that no scene exists that didn't pass.
+- It's proved that "The lie" and "The truth" move only the false shadow. It starts as the lie, stays
+  between the two, and ends as the truth.
+- It's only tested that the other lines meet the sun, that no shadow runs on a meter past the start of
+  its line, and that there's clear sky between the sun and the ring at the end of a line that misses it.
 
 **The fill marks only ground that the lie changed.** It shows with "The lie" after the verdict on an
 outline, and never covers a figure or a number. This is only tested, pixel by pixel against paintings
 of the lie and the truth.
 
-**Until the verdict, only the shadows and the sunlines tell of the lie.** The hunt's panel is tested to
-read the same for each kind in a journey, and for either way of lying in a watch. The code that pans is
-given one figure or one box, and isn't told who lies. It's proved that each of a hunt's boxes is measured
-in the same way, from its figure and the shadow that's cast for it. That the page uses those boxes until
-the verdict is only tested.
+**Until the verdict, only the shadows and the sunlines tell of the lie.** It's proved that in a hunt
+the liar's box is measured like any other, from its figure and the shadow that's drawn. The rest is only
+tested. A hunt's panel reads the same for each kind of lie in a journey, and for either way of lying in
+a watch.
 
-**A close-up cuts nothing off.** It's proved that its frame holds the whole box, stays in the picture,
-and is centered to a pixel of the canvas unless an edge stops it. It's also proved that the box fills 80%
-to 95% of it the tighter way, unless that takes a zoom over 4 or under 1, and that a review's box holds
-the boxes for both of the liar's shadows. Measuring a box is only tested, against painted pixels. So is
-that the page shows that frame, and that looking closer changes no pick, verdict, sunline or record.
+**A close-up cuts nothing off.** It's proved that:
+
+- The frame holds the whole box and stays in the picture. It's centered on the box, to a pixel of the
+  canvas, unless an edge stops it.
+- The box fills 80% to 95% of the frame's width or height, unless that takes a zoom over 4 or under 1.
+- A review's box holds the boxes for both of the liar's shadows.
+
+It's only tested that a box fits what's painted, and that looking closer changes no pick, verdict,
+sunline or record. The proof is about the frame, and not the window: in a short window, or with a minimum
+font size set in the browser, a close-up can still cut something off. Both are open bugs in REVIEWS.md.
 
 **A catch makes the next lie one level subtler, and an escape makes it one level bolder.** Giving up is
-an escape, and both stop at the ends of the nine levels. It's proved that the lie in each camp's plan
-has the size for the level that the earlier verdicts lead to, and that each level's lies are smaller
-than the last's. The sizes themselves, the number of figures, and that a seed goes on giving the same
-camps are only tested.
+an escape, and both stop at the ends of the nine levels. It's proved that each camp's lie has the size
+for the level that the earlier verdicts lead to, and that each level's lies are smaller than the last's.
+The sizes themselves and the number of figures are only tested.
 
 **The record is right.** It's proved that:
 
-- A camp takes one verdict, which has the lie and the liar of the scene that its plan gives. A verdict
-  on any other camp is ignored.
-- No move changes a journey's seed, alters an earlier verdict or gives back a sunline. Only a verdict
-  adds to the record, and only drawing a sunline spends one, of at most five.
-- Traveling on needs a verdict, and leads to the very next camp, or after the last to the logbook.
+- A camp takes one verdict, which has that camp's own lie and liar. A verdict on any other camp is ignored.
+- No move within a journey changes its seed, alters an earlier verdict or gives back a sunline. Only a
+  verdict adds to the record, and only drawing a sunline spends one, of at most five.
+- Traveling on needs a verdict, and leads to the next stop, or after the last to the logbook.
 - "Largest escaped" and "smallest caught" are exactly that for the verdicts given.
 
-It's only tested that a click picks what's painted under it, and that the page passes that figure on,
-keeps the journey over a reload, and shows the right words and figures. A saved journey is checked for
-its form as it's loaded, but its verdicts are taken on trust.
+It's only tested that each stop has a camp of its own, that a seed goes on giving the same camps, and
+that a click picks what's painted under it.
 
 **A watch keeps to its rules.** It's proved that:
 
-- Each camp's lie is of the watch's kind, and has the size that its start and its earlier verdicts lead
-  to. The start is two levels bolder than the result that the book gives as the latest.
-- A camp takes one verdict, which has the lie and the liar of the scene that its plan gives. Traveling on
-  needs that verdict, and leads to the very next camp, or after the last to the result.
+- Each camp's lie is of the watch's kind, and has the size that its start and its earlier verdicts lead to.
+- A camp takes one verdict, which has that camp's own lie and liar, and it can't be left without one.
 - No move changes a watch's kind, seed or start, alters an earlier verdict, or replaces a watch that's
   under way. A move in one watch leaves the other kinds' alone.
 - A watch is over just when it has three escapes or two catches of the subtlest size, and then takes no
   more verdicts. Its result is the smallest size that was caught more often than it escaped.
+- Given the latest result, the next start is two levels bolder, stopping at the boldest.
 
-Every sequence of catches and escapes is also tested against a plain model, from each start that the
-book can give. The longest has fourteen camps. It's only tested that the page begins a watch at the
-book's start, that it gives each move to just the journey or the watch that's in view, which are saved
-apart, and that a reload returns to it.
+Finding that latest result in the book is only tested. So is that "Travel on" reaches the watch's next
+camp, and that the journey and the watches leave each other alone. Every sequence of catches and escapes
+is also tested against a plain model, from each start that the book can give. The longest has fourteen
+camps.
 
 **The book has each watch once.** It's proved that the verdict that ends a watch makes one entry, with
 that watch's result, and that no other move makes any. It's also proved that a kind's count, best result
-and largest escape are exactly that for the entries given. Putting them in order is only tested, and so
-is all of the saving and forgetting. An entry stays in its tab until the browser has saved it, so a
-reload tries again. A script finishes three tabs' watches at once, reloads in the middle of a save, and
-refuses the page its database. Entries and saved watches are checked only for their form.
+and largest escape are right for the entries that the book has.
+
+It's only tested that each entry then gets into the book, and just once. So are the latest ten results,
+their order, and forgetting. An entry stays in its tab until the browser has saved it, so a reload tries
+again. A script finishes three tabs' watches at once, reloads in the middle of a save, and refuses the
+page its database.
 
 **A camp doesn't get stuck.** If 300 camps have no room for a lie, the search goes on with one figure
-fewer, down to three. If even that failed, the page would report an error and not search again, and no
-test reaches that error. A worker that can't be loaded is tried again every three seconds, for the camp
-and for the replay, and a canvas that the browser wipes is drawn again. The rest is only tested, the
+fewer, down to three. If even that failed, the page would report an error, which no test reaches. A worker
+that can't be loaded is tried again every three seconds, and a canvas that the browser wipes is drawn
+again. None of this is proved. The search is tested with every lie that a journey can serve, and the
 workers and the canvas by a script that plays the built site.
 
 **The page can be read, and played by keyboard.** When the keyboard focuses or picks a figure, the
