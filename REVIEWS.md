@@ -59,7 +59,7 @@ and no panic.
 ### What's called proved
 
 I made these five slips together in a copy, and `stet prove` still passed. They aren't in the program,
-and I didn't run the tests on them. README.md now says that these jobs are only tested.
+and the tests catch each one. README.md now says that these jobs are only tested.
 
 - A false length's shadow is also turned (`false_caster`).
 - Every camp of a journey is planned as its first (`Journey.plan_at`).
