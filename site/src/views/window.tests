@@ -1,0 +1,89 @@
+// How the picture and its buttons fit a short window.
+import test_tabs { BrowserTab, css, open_blank_tab, wait }
+import ../looking { expect_view, expect_whole_picture, press_each, shown, shows_figure }
+import ../playing { first_scene, fresh_journey, resume }
+import ../rules/construction { Construction }
+
+with test_tabs
+
+fn expect_all_in_window(tab: BrowserTab, width: Int, height: Int) {
+  for target in [css(".zoomable-frame"), css(".zoomable-buttons"), css(".closer")] {
+    box = tab.bounding_box(target)
+    expect box.y >= 0 and box.y + box.height <= F64(height)
+    expect box.x >= 0 and box.x + box.width <= F64(width)
+  }
+
+  expect not tab.overflows_horizontally(css("html"))
+}
+
+fn expect_the_masts_close_up(tab: BrowserTab) {
+  scene = first_scene()
+  expect_view(tab, 1.7, 2.1, 572, 706)
+  expect shows_figure(tab, 3) and shown(tab).has(Construction(scene.camp, scene.casters()[2]).tip)
+}
+
+fn swipe_up_beside_the_picture(tab: BrowserTab) {
+  top = -tab.bounding_box(css("body")).y
+  tab.finger_down(css("body"), 50, top + 240.0)
+  tab.finger_move(css("body"), 50, top + 10.0)
+  tab.finger_up()
+  wait(1s)
+}
+
+// Turns the wheel until the picture's top is at this row of the window.
+fn scroll_picture_to(tab: BrowserTab, row: F64) {
+  tab.scroll_by(css("html"), 0, tab.bounding_box(css(".zoomable-frame")).y - row)
+  wait(1s)
+  expect (tab.bounding_box(css(".zoomable-frame")).y - row).abs() <= 1
+}
+
+test "on a short touch screen, a close-up and a verdict are in the window with their buttons" {
+  set_time_limit(180s)
+  (width, height) = each((640, 280), (568, 260), (915, 300), (1280, 260))
+  tab = open_blank_tab()
+  tab.add_touch_screen()
+  tab.resize(width, height)
+  tab.store(:tab, "journey", fresh_journey)
+  tab.visit("/")
+  wait(1s)
+  tab.tap("3: banner mast")
+  tab.tap("Look closer")
+  wait(1s)
+  expect_the_masts_close_up(tab)
+  expect_all_in_window(tab, width, height)
+
+  // In a wider window, the panel is beside the picture.
+  if width <= 640 { swipe_up_beside_the_picture(tab) }
+  button = tab.bounding_box("Accuse the banner mast")
+  expect button.y >= 0 and button.y + button.height <= F64(height)
+  tab.tap("Accuse the banner mast")
+  wait(1s)
+  expect_whole_picture(tab)
+  expect_all_in_window(tab, width, height)
+}
+
+test "in a short window, the keys leave the picture and its buttons in view" {
+  set_time_limit(120s)
+  tab = resume(fresh_journey)
+  tab.resize(640, 300)
+  press_each(tab, "3 z")
+  expect_the_masts_close_up(tab)
+  expect_all_in_window(tab, 640, 300)
+  press_each(tab, "a")
+  expect_whole_picture(tab)
+  expect_all_in_window(tab, 640, 300)
+}
+
+test "Z brings back a close-up of which only a sliver shows, and then zooms out" {
+  set_time_limit(120s)
+  tab = resume(fresh_journey)
+  tab.resize(390, 500)
+  press_each(tab, "3 z")
+  scroll_picture_to(tab, 5.0 - tab.bounding_box(css(".zoomable-frame")).height)
+  press_each(tab, "z")
+  expect_the_masts_close_up(tab)
+  expect_all_in_window(tab, 390, 500)
+  press_each(tab, "z")
+  expect_whole_picture(tab)
+  expect tab.is_enabled("Accuse the banner mast")
+}
