@@ -1,6 +1,6 @@
 // How the picture and its buttons fit a short window.
 import test_tabs { BrowserTab, css, open_blank_tab, wait }
-import ../looking { expect_view, expect_whole_picture, press_each, shown, shows_figure }
+import ../looking { expect_view, expect_whole_picture, press_each, shown, shows_figure, zoom }
 import ../playing { first_scene, fresh_journey, resume }
 import ../rules/construction { Construction }
 
@@ -86,4 +86,66 @@ test "Z brings back a close-up of which only a sliver shows, and then zooms out"
   press_each(tab, "z")
   expect_whole_picture(tab)
   expect tab.is_enabled("Accuse the banner mast")
+}
+
+// These lie on both sides of each width and shape at which the layout changes.
+const widths = [320, 390, 568, 640, 641, 740, 915, 1440]
+const heights = [240, 281, 340, 395, 500]
+
+fn scroll_to_the_end(tab: BrowserTab, direction: F64) {
+  tab.scroll_by(css("html"), 0, direction * 2000.0)
+  wait(0.3s)
+}
+
+test "in any window, from either end of the page, a close-up brings its buttons into view" {
+  set_time_limit(240s)
+  tab = resume(fresh_journey)
+  for width in widths {
+    for height in heights {
+      tab.resize(width, height)
+      for (key, direction) in [("3", -1.0), ("5", 1.0)] {
+        tab.press(key)
+        scroll_to_the_end(tab, direction)
+        press_each(tab, "z")
+        expect zoom(tab) > 1
+        expect_all_in_window(tab, width, height)
+      }
+
+      // The picture is narrower than its column only if it needs all of the window's height.
+      (frame, panel) = (tab.bounding_box(css(".zoomable-frame")), tab.bounding_box(css("aside")))
+      (left, button) = (tab.bounding_box(css("main")).x, tab.bounding_box("Look closer"))
+      column = if panel.x == left { panel.width } else { panel.x - left - 24.0 }
+      expect frame.width == column or button.y + button.height - frame.y > F64(height) - 1.1
+    }
+  }
+}
+
+test "from either end of the page, a verdict and a new camp bring the buttons into view" {
+  set_time_limit(240s)
+  (width, height, direction) = each((320, 240, -1.0), (640, 240, 1.0), (1280, 400, -1.0))
+  tab = resume(fresh_journey)
+  tab.resize(width, height)
+  press_each(tab, "3")
+  for key in ["a", "n"] {
+    scroll_to_the_end(tab, direction)
+    press_each(tab, key)
+    expect_all_in_window(tab, width, height)
+  }
+
+  expect tab.is_visible("The White Pan")
+}
+
+test "Z zooms out just when all of the close-up's frame is in the window" {
+  set_time_limit(120s)
+  tab = resume(fresh_journey)
+  tab.resize(390, 300)
+  press_each(tab, "3")
+  spare = 300.0 - tab.bounding_box(css(".zoomable-frame")).height
+  for row in [-300.0, -100.0, -2.0, 1.0, spare - 1.0, spare + 2.0, spare + 40.0] {
+    if zoom(tab) == 1 { press_each(tab, "z") }
+    scroll_picture_to(tab, row)
+    press_each(tab, "z")
+    if 0 <= row <= spare { expect_whole_picture(tab) } else { expect_the_masts_close_up(tab) }
+    expect_all_in_window(tab, 390, 300)
+  }
 }
