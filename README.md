@@ -29,6 +29,10 @@ It's written in Stet, whose pages are experimental. It has been tried only in Ch
 
 - "Look closer" shows the *close-up* of the picked figure in a hunt, or of the liar in a review. If that
   close-up is showing already, it shows the whole picture. With nobody picked, it's disabled.
+- A close-up is *showing* only while its whole frame is in the window. Otherwise Z brings it back.
+- In any window of at least 320 by 240, the picture, its zoom buttons and "Look closer" fit together. The
+  picture is narrower than its column only if that's needed. A close-up, a verdict or a new camp scrolls
+  all of them into the window.
 - A figure's *box* is the smallest upright rectangle that holds the figure, its number and its shadow,
   as far as they're in the picture. In a review it holds the liar's false shadow and its true one.
 - **In a hunt, the box holds only the shadow that's drawn.** The ticket asks for both shadows without
@@ -195,8 +199,6 @@ this is only tested, the contrast by a script that reads screenshots.
 - A journey has four lies of each kind, and opens with a direction. Giving up counts as an escape.
 - A new camp or a verdict zooms the picture out, and scrolls it into view. The page also scrolls
   back to the picture if the keyboard reaches a figure that's out of the window.
-- A close-up that has been scrolled right out of the window isn't showing, so Z brings it back and
-  doesn't zoom out.
 - The fill includes dimly lit ground, though that doesn't count toward a lie's 400 square units.
 - A session is one tab. A reload keeps the journey, and "Set out again" clears its record.
 - The watch book opens over the page, from a journey or a watch. In its chart, a subtler result is a

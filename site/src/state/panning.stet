@@ -32,12 +32,14 @@ pub fn toggle_close_up(box: Tile) {
   Window.scroll_into_view("stage")
 }
 
-// A zoom or a drag that has been undone leaves rounding errors. Nothing is showing while all of the
-// picture is out of the window.
+// A close-up is showing only while its whole frame is in the window. A zoom or a drag that has been
+// undone leaves rounding errors, and a scroll may leave a fraction of a pixel.
 fn is_showing(wanted: Zoom) -> Bool {
   stage = document.get_element_by_id("stage")?.get_bounding_client_rect() else return false
   errors = [@zoom.scale - wanted.scale, @zoom.x - wanted.x, @zoom.y - wanted.y]
-  errors.all(it => it.abs() < 0.001) and stage.bottom > 0 and stage.top < F64(window.inner_height)
+  errors.all(it => it.abs() < 0.001)
+    and stage.top > -1
+    and stage.bottom < F64(window.inner_height) + 1
 }
 
 // Nothing moves if the figure and its number are in view already.

@@ -1,10 +1,15 @@
+/* The picture and the buttons below it fit the window, and are scrolled into it together. A page
+   scrolls by whole pixels, so they keep half of one to spare at each end. */
 .stage {
   --closer-width: 7rem;
+  --buttons-room: 2.5rem;
   position: relative;
   container-type: inline-size;
+  width: min(100%, (100svh - var(--buttons-room) - 1px) * 1.6);
   aspect-ratio: 16 / 10;
   border-radius: var(--radius);
-  margin-bottom: 2.6rem;
+  margin: 0 auto 2.6rem;
+  scroll-margin-block: 0.5px calc(var(--buttons-room) + 0.5px);
   background: linear-gradient(#241d4e, #8a5570 31%, #a96c62 34%, #4a2f4c);
   box-shadow: 0 1.5rem 5rem -1.5rem #e8905a40;
 }
