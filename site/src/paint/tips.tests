@@ -48,3 +48,13 @@ test "a plan whose search meets a shadow that fades out early serves the same li
   expect scene.camp.figures.size == count and scene.lie.fault == fault and scene.lie.size() == size
   expect_plain_tips(scene, Land.all[stop % 4])
 }
+
+// The named seeds' searches meet a faint tip. It's on an honest figure's shadow in the first three,
+// the false shadow in the next three, and the liar's true one in the last three.
+test "at every stop and level, every shadow that can be shown is plain close to its line's start" {
+  set_time_limit(120s)
+  seeds = List<Int>.filled_by(108, i => i) + [156, 207, 610, 1154, 2639, 4498, 2794, 3151, 4104]
+  seed = each(seeds)
+  scene = Plan(seed, seed % 12, seed / 12 % 9).scene() else panic("no scene was found")
+  expect_plain_tips(scene, Land.all[seed % 4])
+}

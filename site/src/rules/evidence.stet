@@ -1,12 +1,22 @@
-// Measures how much of a lie the player can really see.
+// Measures how much of a lie, or of a shadow, the player can really see.
 import shading { Vec2, vec2 }
+import ../paint/shade { Shade }
+import ../paint/tile { point_of, whole_canvas }
+import ../world/bounds { Bounds }
 import ../world/camera
-import ../world/profile { Profile }
+import ../world/profile { Profile, ground_at }
 import ../world/shadow { Caster, Shadow }
 import ../world/silhouette { Body }
 import ../world/terrain { Spot }
 import ./camp { Camp }
+import ./construction { Construction }
 import ./plot { least_sunlight }
+
+// A shadow is plain at a pixel where it hides this much of the sun, once it's been blurred.
+const least_plain_shade: F32 = 0.45
+
+// In units of the picture.
+const most_tip_gap: F32 = 10
 
 // The area of the picture, in square units, that looks different when one figure casts `told` in
 // place of its honest shadow. Ground doesn't count if it's outside the picture, behind a hill, a
@@ -34,6 +44,27 @@ pub fn visible_change(camp: Camp, liar: Size, told: Caster) -> Int {
   }
 
   area
+}
+
+// Whether a shadow is plain at some pixel close to where its line starts. Over a ridge, a mast's or
+// a horn's can thin to a hair long before that. Ground doesn't count if it's dimly lit, or behind a
+// hill, a figure or a label.
+pub fn has_plain_tip(camp: Camp, caster: Caster) -> Bool {
+  tip = Construction(camp, caster).tip
+  near = whole_canvas.within(Bounds.around([tip]).grown(most_tip_gap))
+  shade = Shade(camp.terrain, [caster], near)
+  bodies = camp.figures.map(figure => Body(figure))
+  for y in near.top..near.bottom {
+    for x in near.left..near.right {
+      point = point_of(x, y)
+      if (point - tip).length() > most_tip_gap or shade.at(x, y) < least_plain_shade { continue }
+      spot = ground_at(camp.terrain, point) else continue
+      if spot.sunlight(camp.sun.direction()) < least_sunlight { continue }
+      if not is_covered(bodies, point) { return true }
+    }
+  }
+
+  false
 }
 
 fn is_shaded_by_another(shadows: [Shadow], liar: Size, spot: Spot) -> Bool {

@@ -1,3 +1,5 @@
+import crc { crc32 }
+
 test "twelve camps have four lies of each kind, and open with a direction" (seed: u32) {
   faults = List.filled_by(12, stop => Plan(seed, stop, 0).lie.fault)
   expect faults[0] == :direction
@@ -57,4 +59,36 @@ test "a journey serves the camps, liars and lies that it always has, at every le
       "8 3 house_wagon length 25 209 454",
       "9 3 strider outline 30 90 458",
     ][stop]
+}
+
+// All that a scene's picture depends on, apart from its lie.
+fn description(scene: Scene) -> Text {
+  camp = scene.camp
+  waves = camp.terrain.waves.map(wave => "{wave.amplitude} {wave.phase} {wave.meander}")
+  figures = camp.figures.map(
+    it => "{it.kind.name} {it.foot.point.x} {it.foot.point.y} {it.facing.x} {it.scale}"
+  )
+  "{scene.liar} {camp.sun.bearing} {camp.sun.reach} {waves.join(" ")} {figures.join(" ")}"
+}
+
+const checksums: [u32] = [
+  181478263, 475721939, 1204757025, 2133972321, 1153766440,
+  899050580, 3830250208, 883064134, 3663609598, 871211031,
+]
+
+// These had a faint tip when the checksums were taken. At most 20 in 1,000 may be replaced.
+const replaced_seeds = [97, 156, 186, 207, 349, 360, 610, 690, 827, 926]
+
+test "of 1,000 camps, each has its figures and its lie, and 990 are just as they always were" {
+  set_time_limit(240s)
+  hundred = each(0..10)
+  var checksum: u32 = 0
+  for seed in 100 * hundred..100 * (hundred + 1) {
+    scene = Plan(seed, seed % 12, seed / 12 % 9).scene() else panic("no scene was found")
+    checksum =
+      crc32(checksum, "{scene.camp.figures.size} {scene.lie.fault.name} {scene.lie.amount}")
+    if not replaced_seeds.has(seed) { checksum = crc32(checksum, description(scene)) }
+  }
+
+  expect checksum == checksums[hundred]
 }

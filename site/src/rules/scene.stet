@@ -4,7 +4,7 @@ import ../world/camera
 import ../world/shadow { Caster }
 import ./camp { Camp, pitch }
 import ./construction { Construction }
-import ./evidence { visible_change }
+import ./evidence { has_plain_tip, visible_change }
 import ./lie { Lie }
 import ./plot { Plot }
 
@@ -32,6 +32,11 @@ pub type Scene { pub readonly camp: Camp, pub readonly liar: Size, pub readonly 
   claim if @lie.fault != :outline {
     Construction(@camp, false_caster(@camp, @liar, @lie)).stray() > 9
   }
+
+  // Every shadow can be seen to reach its line, by one measure. That takes in the liar's true one,
+  // which a review shows.
+  claim every figure in @camp.figures { has_plain_tip(@camp, Caster { figure, sun: @camp.sun }) }
+  claim has_plain_tip(@camp, false_caster(@camp, @liar, @lie))
 
 pub fn Scene.accept(camp: Camp, liar: Size, lie: Lie) -> Scene? {
   claim if result is some(scene) {
