@@ -119,6 +119,14 @@ to show the difference.
 - It's only tested that the other lines meet the sun, that no shadow runs on a meter past the start of
   its line, and that there's clear sky between the sun and the ring at the end of a line that misses it.
 
+**Every shadow can be seen to reach its line.** A shadow is *plain* at a pixel of the canvas where, once
+it's blurred, it hides at least 45% of the sun. The pixel has to show well-lit ground that's behind no
+figure or number. Every shadow has to be plain at some pixel within 10 units of where its line starts.
+
+It's proved that no scene exists unless its honest shadows, its false one and the liar's true one all
+pass this one measure. The measuring is only tested, against painted pixels. So is that the rule replaces
+just 10 of 1,000 camps. A limit of 50% would replace about 18, which is too near the 20 that are allowed.
+
 **The fill marks only ground that the lie changed.** It shows with "The lie" after the verdict on an
 outline, and never covers a figure or a number. This is only tested, pixel by pixel against paintings
 of the lie and the truth.

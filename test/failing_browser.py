@@ -102,7 +102,7 @@ def vista_is_redrawn(browser, address):
 
 
 def workers_recover(browser, address):
-    for name in ["/worker-", "/camp-", "/picture-", "/boxes-"]:
+    for name in ["/worker-", "/camp-", "/evidence-", "/picture-", "/boxes-"]:
         recovers_without(browser, address, name)
     replay_recovers(browser, address)
 

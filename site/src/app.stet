@@ -12,8 +12,8 @@ import ./views/stage { Stage, Vista }
 const config = site.Config {
   base: "./",
   wasm: [
-    "site/src/rules/camp", "site/src/paint/picture", "site/src/paint/difference",
-    "site/src/paint/boxes",
+    "site/src/rules/camp", "site/src/rules/evidence", "site/src/paint/picture",
+    "site/src/paint/difference", "site/src/paint/boxes",
   ],
 }
 

@@ -48,8 +48,8 @@ pub fn visible_change(camp: Camp, liar: Size, told: Caster) -> Int {
 
 // Whether a shadow is plain at some pixel close to where its line starts. Over a ridge, a mast's or
 // a horn's can thin to a hair long before that. Ground doesn't count if it's dimly lit, or behind a
-// hill, a figure or a label.
-pub fn has_plain_tip(camp: Camp, caster: Caster) -> Bool {
+// hill, a figure or a label. It runs as Wasm.
+export fn has_plain_tip(camp: Camp, caster: Caster) -> Bool {
   tip = Construction(camp, caster).tip
   near = whole_canvas.within(Bounds.around([tip]).grown(most_tip_gap))
   shade = Shade(camp.terrain, [caster], near)

@@ -64,3 +64,16 @@ test "a change behind a figure's number doesn't count" {
   wider = Lie { fault: :outline, amount: 90 }
   expect change(wider, [wagon, mast]) < change(wider, [wagon])
 }
+
+test "a tip isn't plain if it's a hair, behind another figure, or outside the picture" {
+  ox = standing(:ox, 0, 80)
+  giant = Figure { ..standing(:house_wagon, 0, 14), scale: 6 }
+  camps = [
+    level_camp([ox]),
+    level_camp([Figure { ..standing(:ox, 0, 200), scale: 0.1 }]),
+    level_camp([ox, giant]),
+    level_camp([standing(:ox, 80, 80)]),
+  ]
+  expect camps.map(camp => has_plain_tip(camp, camp.honest_casters()[0]))
+    == [true, false, false, false]
+}

@@ -47,6 +47,8 @@ pub fn Scene.accept(camp: Camp, liar: Size, lie: Lie) -> Scene? {
   told = false_caster(camp, liar, lie)
   if not is_exposed_by_its_line(camp, told, lie) or not blends_in(camp, liar, told) { return none }
   if visible_change(camp, liar, told) < least_visible_change { return none }
+  if not camp.honest_casters().all(honest => has_plain_tip(camp, honest)) { return none }
+  if not has_plain_tip(camp, told) { return none }
   Scene { camp, liar, lie }
 }
 

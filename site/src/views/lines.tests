@@ -1,6 +1,9 @@
+import json
 import shading { vec2 }
 import test_tabs { BoundingBox, BrowserTab, css, wait }
-import ../playing { accuse, fresh_journey, late_scene, on_canvas, resume, resume_late, travel_on }
+import ../playing {
+  accuse, fresh_journey, late_scene, on_canvas, past, resume, resume_after, resume_late, travel_on,
+}
 import ../world/profile { ground_at }
 import ../world/shadow { Caster, Shadow }
 
@@ -169,4 +172,30 @@ test "a verdict zooms out to show the lines, and traces the true shadow from foo
       height: 6,
     })
   }
+}
+
+test "where a camp had a faint tip, each line now starts at a painted shadow" {
+  set_time_limit(120s)
+  (seed, escapes, catches, count, size) = each((5708, 0, 8, 9, "5°"), (5095, 3, 4, 7, "40%"))
+  verdicts =
+    List.filled(escapes, past(:length, 60, none)) + List.filled(catches, past(:length, 60, 0))
+  tab = resume_after(verdicts, seed: seed)
+  tab.click("I can't find it")
+  tab.click("The lie")
+  expect tab.count(css(".proof")) == count and tab.has_text(css(".finding"), " {size}")
+  for number in 1..=count {
+    tip = end_of(tab, ".proof:nth-of-type({number}) .ray", 1)
+    around = List.filled_by(49, i => tip + vec2(F32(i % 7 - 3), F32(i / 7 - 3)) * 2.3)
+    levels = around.map(point => brightness(tab, point)).sorted()
+    expect levels[0] < levels[36] - 60
+  }
+}
+
+test "a journey that was saved while reviewing a camp that has been replaced still goes on" {
+  set_time_limit(120s)
+  verdicts = json.encode(List.filled(8, past(:length, 60, 0)) + [past(:direction, 5, 1)])
+  tab = resume(`{"seed": 5708, "is_reviewing": true, "verdicts": ` + verdicts + `}`)
+  expect tab.count(css(".proof")) == 9 and tab.count(css(".route .escaped")) == 1
+  travel_on(tab)
+  expect tab.is_visible("Camp 10 of 12") and tab.is_visible("I can't find it")
 }
