@@ -3,57 +3,11 @@
 
 Stet's page tests can read a canvas, but not what the style sheets make of everything else.
 """
-import json
 import math
 import sys
 
-from driver import Tab, run_checks
-
-HELPERS = """
-window.named = label => [...document.querySelectorAll("button")].find(it => it.innerText == label);
-window.textBox = element => {
-  const range = document.createRange();
-  range.selectNode(document.createTreeWalker(element, NodeFilter.SHOW_TEXT).nextNode());
-  return range.getBoundingClientRect().toJSON();
-};
-window.decode = async png => {
-  const image = await createImageBitmap(new Blob([Uint8Array.from(atob(png), c => c.charCodeAt())]));
-  const pen = new OffscreenCanvas(image.width, image.height).getContext("2d");
-  pen.drawImage(image, 0, 0);
-  return Array.from(pen.getImageData(0, 0, image.width, image.height).data);
-};
-"""
-
-
-def resume(browser, address, catches):
-    """Opens the journey with seed 1, in a window of 1440 by 900."""
-    verdict = {"lie": {"fault": "length", "amount": 60}, "kind": "ox", "liar": 0, "accused": 0}
-    journey = json.dumps({"seed": 1, "verdicts": [verdict] * catches})
-    tab = Tab(browser, address, HELPERS + f"sessionStorage.journey = `{journey}`")
-    tab.call("Emulation.setDeviceMetricsOverride", width=1440, height=900, deviceScaleFactor=1, mobile=False)
-    tab.wait_until("document.querySelector('canvas') != null")
-    return tab
-
-
-def pixels(tab, box, scale=1):
-    """The red, green and blue of each pixel in a part of the window, once it's at rest."""
-    tab.run("document.getAnimations().forEach(it => it.finish())")
-    clip = {name: box[name] for name in ["x", "y", "width", "height"]}
-    png = tab.call("Page.captureScreenshot", clip={**clip, "scale": scale})["data"]
-    data = tab.run(f"decode('{png}')")
-    return list(zip(data[0::4], data[1::4], data[2::4]))
-
-
-def luminance(color):
-    linear = [c / 3294.6 if c <= 10 else ((c / 255 + 0.055) / 1.055) ** 2.4 for c in color]
-    return 0.2126 * linear[0] + 0.7152 * linear[1] + 0.0722 * linear[2]
-
-
-def contrast(tab, button):
-    """Most of a text's box is its background, and the text is what differs most from that."""
-    levels = sorted(luminance(it) + 0.05 for it in pixels(tab, tab.run(f"textBox({button})"), 2))
-    background = levels[len(levels) // 2]
-    return max(levels[-1] / background, background / levels[0])
+from driver import run_checks
+from screen import box_of, contrast, pixels, resume
 
 
 def point_at(tab, button):
@@ -139,10 +93,6 @@ def watch_buttons_can_be_read(browser, address):
     faint += faint_buttons(tab, ":is(header, aside) button")
     if faint:
         sys.exit("These have a contrast under 4.5:\n" + "\n".join(faint))
-
-
-def box_of(tab, selector):
-    return tab.run(f"document.querySelector('{selector}').getBoundingClientRect().toJSON()")
 
 
 def judged(browser, address, catches):
