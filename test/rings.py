@@ -1,0 +1,61 @@
+#!/usr/bin/env python3
+"""Plays the built site in Chromium, and measures the ring round a figure in screenshots."""
+import json
+import math
+
+from driver import run_checks
+from screen import box_of, luminance, marker, press, resize, resume
+
+FINE = 4  # A screenshot has this many dots to a pixel, each way.
+
+# Of the dots that differ, counts those in the figure's bounds, and lists those of its middle row.
+COMPARE = """async (shots, width, [left, top, right, bottom]) => {
+  const [ringed, bare] = await Promise.all(shots.map(decode));
+  const found = { covered: 0, sides: [[], []] };
+  for (let i = 0; i < bare.length; i += 4) {
+    if ([0, 1, 2].every(c => Math.abs(ringed[i + c] - bare[i + c]) < 4)) continue;
+    const [x, y] = [i / 4 % width + 0.5, Math.floor(i / 4 / width) + 0.5];
+    if (left < x && x < right && top < y && y < bottom) found.covered++;
+    else if (y == Math.floor((top + bottom) / 2) + 0.5) found.sides[+(x > left)].push([ringed, bare].map(it => it.slice(i, i + 3)));
+  }
+  return found;
+}"""
+
+
+def zoom(tab):
+    return round(box_of(tab, "canvas")["width"] / box_of(tab, ".zoomable-frame")["width"], 2)
+
+
+def expect_a_clear_ring(tab, number):
+    """Compares the screen with and without a figure's button, which is 4 units larger all round."""
+    box, margin = box_of(tab, marker(number)), box_of(tab, "canvas")["width"] / 400
+    x, y = math.floor(box["x"]) - 20, math.floor(box["y"]) - 20
+    clip = dict(x=x, y=y, width=round(box["width"]) + 40, height=round(box["height"]) + 40, scale=FINE)
+    figure = [box["left"] + margin - x, box["top"] + margin - y, box["right"] - margin - x, box["bottom"] - margin - y]
+    shots = []
+    for opacity in ["0", ""]:
+        tab.run(f"document.querySelector('{marker(number)}').style.opacity = '{opacity}'")
+        shots.insert(0, tab.call("Page.captureScreenshot", clip=clip)["data"])
+    found = tab.run(f"({COMPARE})(...{json.dumps([shots, clip['width'] * FINE, [it * FINE for it in figure]])})")
+
+    ring = f"At a zoom of {zoom(tab)} in a window {tab.run('innerWidth')} wide, number {number}'s ring"
+    assert found["covered"] == 0, f"{ring} covers {found['covered'] / FINE**2} pixels of its figure's bounds"
+    for side in found["sides"]:
+        assert 1.5 <= len(side) / FINE <= 3, f"{ring} is {len(side) / FINE} pixels thick"
+        levels = [sorted(luminance(color) + 0.05 for color in pair) for pair in side]
+        assert max(high / low for low, high in levels) >= 3, f"{ring} is too faint"
+
+
+def close_ups_are_clear(browser, address):
+    for width in [390, 320, 1440]:
+        tab = resume(browser, address, 0)
+        resize(tab, width, 800)
+        press(tab, "5 z")
+        expect_a_clear_ring(tab, 5)
+        press(tab, "1 a n 2 z")
+        assert zoom(tab) == 4, zoom(tab)
+        expect_a_clear_ring(tab, 2)
+        tab.close()
+
+
+run_checks([close_ups_are_clear])
