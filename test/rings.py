@@ -4,7 +4,7 @@ import json
 import math
 
 from driver import run_checks
-from screen import box_of, luminance, marker, press, resize, resume
+from screen import box_of, luminance, marker, press, resize, resume, settle
 
 FINE = 4  # A screenshot has this many dots to a pixel, each way.
 
@@ -26,7 +26,7 @@ def zoom(tab):
     return round(box_of(tab, "canvas")["width"] / box_of(tab, ".zoomable-frame")["width"], 2)
 
 
-def expect_a_clear_ring(tab, number):
+def expect_a_clear_ring(tab, number, least_contrast=3):
     """Compares the screen with and without a figure's button, which is 4 units larger all round."""
     box, margin = box_of(tab, marker(number)), box_of(tab, "canvas")["width"] / 400
     x, y = math.floor(box["x"]) - 20, math.floor(box["y"]) - 20
@@ -43,7 +43,7 @@ def expect_a_clear_ring(tab, number):
     for side in found["sides"]:
         assert 1.5 <= len(side) / FINE <= 3, f"{ring} is {len(side) / FINE} pixels thick"
         levels = [sorted(luminance(color) + 0.05 for color in pair) for pair in side]
-        assert max(high / low for low, high in levels) >= 3, f"{ring} is too faint"
+        assert max(high / low for low, high in levels) >= least_contrast, f"{ring} is too faint"
 
 
 def close_ups_are_clear(browser, address):
@@ -58,4 +58,32 @@ def close_ups_are_clear(browser, address):
         tab.close()
 
 
-run_checks([close_ups_are_clear])
+def every_figures_ring_is_clear(browser, address):
+    """This camp has each kind of figure."""
+    tab = resume(browser, address, 10)
+    for width in [320, 701, 1440]:
+        resize(tab, width, 900)
+        for number in range(1, 10):
+            for keys in [f"{number} z", "z"]:
+                press(tab, keys)
+                expect_a_clear_ring(tab, number)
+
+
+def hover_and_focus_are_clear(browser, address):
+    tab = resume(browser, address, 0)
+    for width in [320, 1440]:
+        resize(tab, width, 900)
+        for keys in ["5 z", "z"]:
+            press(tab, keys)
+            box = box_of(tab, marker(4))
+            tab.call("Input.dispatchMouseEvent", type="mouseMoved", x=box["x"] + 8, y=box["y"] + 8)
+            settle(tab)
+            expect_a_clear_ring(tab, 4, least_contrast=1.5)
+            tab.call("Input.dispatchMouseEvent", type="mouseMoved", x=0, y=0)
+            for number in [4, 5]:
+                tab.run(f"document.querySelector('{marker(number)}').focus()")
+                settle(tab)
+                expect_a_clear_ring(tab, number)
+
+
+run_checks([close_ups_are_clear, every_figures_ring_is_clear, hover_and_focus_are_clear])
