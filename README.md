@@ -40,10 +40,13 @@ It's written in Stet, whose pages are experimental. It has been tried only in Ch
   verdict only the shadows and the sunlines may tell of the lie.
 - A close-up is centered on the box, as far as the picture's edges allow. The box fills between 80% and
   95% of the frame's width or height, whichever is tighter, unless that would zoom past 4 times.
+- A picked figure has a cream *ring* with a dark edge, 2.5 pixels thick in all, at any zoom. It's fainter
+  round a figure that's only under the pointer, and its two colors are swapped for the keyboard's focus.
 
 These must always hold:
 
-- A close-up cuts off no part of its figure, its number or its shadow that's in the picture.
+- A close-up shows, inside the window, all of its figure, its number and its shadow that's in the picture.
+- A figure's ring hides none of it.
 - Looking closer changes no pick, verdict, sunline or record.
 
 ## Watches

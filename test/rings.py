@@ -12,11 +12,12 @@ FINE = 4  # A screenshot has this many dots to a pixel, each way.
 COMPARE = """async (shots, width, [left, top, right, bottom]) => {
   const [ringed, bare] = await Promise.all(shots.map(decode));
   const found = { covered: 0, sides: [[], []] };
+  const middle = Math.floor((top + bottom) / 2) + 0.5;
   for (let i = 0; i < bare.length; i += 4) {
     if ([0, 1, 2].every(c => Math.abs(ringed[i + c] - bare[i + c]) < 4)) continue;
     const [x, y] = [i / 4 % width + 0.5, Math.floor(i / 4 / width) + 0.5];
     if (left < x && x < right && top < y && y < bottom) found.covered++;
-    else if (y == Math.floor((top + bottom) / 2) + 0.5) found.sides[+(x > left)].push([ringed, bare].map(it => it.slice(i, i + 3)));
+    else if (y == middle) found.sides[+(x > left)].push([ringed, bare].map(it => [...it.slice(i, i + 3)]));
   }
   return found;
 }"""

@@ -14,7 +14,7 @@ window.decode = async png => {
   const image = await createImageBitmap(new Blob([Uint8Array.from(atob(png), c => c.charCodeAt())]));
   const pen = new OffscreenCanvas(image.width, image.height).getContext("2d");
   pen.drawImage(image, 0, 0);
-  return Array.from(pen.getImageData(0, 0, image.width, image.height).data);
+  return pen.getImageData(0, 0, image.width, image.height).data;
 };
 """
 
@@ -34,7 +34,7 @@ def pixels(tab, box, scale=1):
     tab.run("document.getAnimations().forEach(it => it.finish())")
     clip = {name: box[name] for name in ["x", "y", "width", "height"]}
     png = tab.call("Page.captureScreenshot", clip={**clip, "scale": scale})["data"]
-    data = tab.run(f"decode('{png}')")
+    data = tab.run(f"decode('{png}').then(it => [...it])")
     return list(zip(data[0::4], data[1::4], data[2::4]))
 
 

@@ -15,7 +15,9 @@ var zoom = Zoom.new()
 
 // This view is here because only a var's own file can let a widget change it.
 pub view Frame(children: view()) {
-  <Zoomable label="The camp" most={F64(most_zoom)} zoom={edit @zoom}>children()</Zoomable>
+  <Zoomable label="The camp" most={F64(most_zoom)} zoom={edit @zoom} style.--zoom="{@zoom.scale}">
+    children()
+  </Zoomable>
 }
 
 pub fn show_all() { @zoom = Zoom.new() }

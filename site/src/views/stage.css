@@ -26,6 +26,10 @@
 .stage :global(.zoomable-buttons) { inset: calc(100% + 0.5rem) calc(var(--closer-width) + 0.5rem) auto auto; }
 .stage :global(.zoomable-frame) { border-radius: var(--radius); }
 
+/* --zoom glides with the picture, so that a ring keeps its thickness on the way. */
+@property --zoom { syntax: "<number>"; inherits: true; initial-value: 1; }
+.stage :global(.zoomable-picture) { transition-property: scale, translate, --zoom; }
+
 .traveling {
   display: grid;
   place-items: center;
@@ -44,17 +48,31 @@ canvas { display: block; width: 100%; height: auto; }
   min-width: 0;
   min-height: 0;
   padding: 0;
-  border: 2px solid transparent;
-  border-radius: 10px;
+  border: 0;
+  outline: 0;
   background: none;
   opacity: 1;
   cursor: pointer;
 }
 
-/* This has to stay within Body.label at any size, so it allows for the border, which doesn't scale. */
+/* The ring is a shadow, since a border can't be under a pixel thick before it's zoomed. It stands a
+   pixel off the button, since that and the canvas are each rounded to whole ones. */
+.marker::before {
+  --inner: var(--cream);
+  --outer: var(--night);
+  content: "";
+  position: absolute;
+  inset: -1px;
+  border-radius: 0.75cqw;
+  box-shadow: 0 0 0 calc(1.5px / var(--zoom)) var(--inner), 0 0 0 calc(2.5px / var(--zoom)) var(--outer);
+  opacity: 0;
+  pointer-events: none;
+}
+
+/* This has to stay within Body.label at any size. */
 .marker span {
   position: absolute;
-  bottom: calc(100% + 2px + 0.2cqw);
+  bottom: calc(100% + 0.2cqw);
   left: 50%;
   translate: -50%;
   width: 1.6em;
@@ -66,8 +84,9 @@ canvas { display: block; width: 100%; height: auto; }
 }
 
 .marker:disabled { pointer-events: none; }
-.marker:hover { border-color: #fff3dc80; }
-.marker[aria-pressed="true"] { border-color: var(--cream); }
+.marker:hover::before { opacity: 0.5; }
+.marker:is([aria-pressed="true"], :focus-visible)::before { opacity: 1; }
+.marker:focus-visible::before { --inner: var(--night); --outer: var(--cream); }
 .marker:is([aria-pressed="true"], .accused) span { color: var(--night); background: var(--cream); }
 .marker.liar span { color: var(--night); background: var(--lie); }
 
