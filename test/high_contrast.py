@@ -1,0 +1,101 @@
+#!/usr/bin/env python3
+"""Plays the built site in Chromium with forced colors, and reads its marks and charts."""
+import json
+from collections import Counter
+
+from driver import Tab, run_checks
+from screen import HELPERS, box_of, marker, pixels, press, resize, resume, settle
+
+SCHEMES = ["dark", "light"]
+
+
+def force_colors(tab, scheme):
+    """With no scheme, it goes back to ordinary colors."""
+    features = {"forced-colors": "active", "prefers-color-scheme": scheme} if scheme else {}
+    tab.call("Emulation.setEmulatedMedia", features=[dict(name=k, value=v) for k, v in features.items()])
+    settle(tab)
+
+
+def differ(one, other):
+    return max(abs(a - b) for a, b in zip(one, other)) > 30
+
+
+def share_changed(tab, selector, change="style.opacity = 0", box=None):
+    """How much of an element's box looks different while something about the element is changed."""
+    box, element = box or box_of(tab, selector), f"document.querySelector('{selector}')"
+    before = pixels(tab, box)
+    tab.run(f"window.changed = {element}; window.kept = [changed.className, changed.style.cssText]; changed.{change}")
+    after = pixels(tab, box)
+    tab.run("[changed.className, changed.style.cssText] = kept")
+    return sum(map(differ, before, after)) / len(before)
+
+
+def ringed(tab):
+    """The figures that have something drawn across the left edge of their buttons."""
+    numbers = []
+    for number in range(1, tab.run("document.querySelectorAll('.marker').length") + 1):
+        box = box_of(tab, marker(number))
+        edge = dict(x=box["x"] - 5, y=box["y"] + box["height"] / 2, width=10, height=2)
+        if share_changed(tab, marker(number), box=edge) > 0:
+            numbers.append(number)
+    return numbers
+
+
+def main_color(tab, selector):
+    box = box_of(tab, selector)
+    inside = dict(x=box["x"] + 3, y=box["y"] + 3, width=box["width"] - 6, height=box["height"] - 6)
+    return Counter(pixels(tab, inside)).most_common(1)[0][0]
+
+
+def marks_differ(tab, *camps):
+    looks = []
+    for camp in camps:
+        box = box_of(tab, f".route li:nth-child({camp})")
+        x, y = round(box["x"] + box["width"] / 2), round(box["y"] + box["height"] / 2)
+        looks.append(pixels(tab, dict(x=x - 5, y=y - 5, width=10, height=10)))
+    return sum(map(differ, *looks)) >= 20
+
+
+def a_journey_can_be_followed(browser, address):
+    for scheme in SCHEMES:
+        tab = resume(browser, address, 0)
+        force_colors(tab, scheme)
+        press(tab, "1 a n 2")
+        assert all(marks_differ(tab, 1, camp) for camp in range(3, 13)), "A catch looks like a camp to come"
+        for fault in ["direction", "length", "outline"]:
+            assert share_changed(tab, f".fault-{fault} .scale") > 0.2, f"There's no scale for {fault}"
+        assert ringed(tab) == [2], ringed(tab)
+        press(tab, "a")
+        discs = [main_color(tab, f"{marker(number)} span") for number in [3, 1, 2, 4, 5, 6]]
+        assert all(differ(discs[0], other) for other in discs[1:]), discs
+        assert marks_differ(tab, 2, 1) and marks_differ(tab, 2, 3)
+        tab.close()
+
+
+def finish_watch(browser, address, place, caught, escaped):
+    """Opens a watch on length that has had these sizes, gives up, and waits for its place in the book."""
+    verdicts = [{"lie": {"fault": "length", "amount": size}, "kind": "ox", "liar": 0} for size in caught + escaped]
+    for verdict in verdicts[:len(caught)]:
+        verdict["accused"] = 0
+    watch = {"fault": "length", "seed": place, "start": 0, "verdicts": verdicts}
+    rota = json.dumps({"watches": [["length", watch]], "chosen": "length"})
+    tab = Tab(browser, address, HELPERS + f"sessionStorage.watches = `{rota}`")
+    resize(tab, 1440, 900)
+    tab.click("I can't find it")
+    tab.click("Watch book")
+    tab.wait_until(f"document.querySelectorAll('.bar').length == {place}")
+    return tab
+
+
+def the_book_has_bars(browser, address):
+    finish_watch(browser, address, 1, [60, 55, 50], [45, 50])
+    tab = finish_watch(browser, address, 2, [60, 55, 50, 45, 40], [35, 40])
+    assert tab.run("document.querySelector('ol.progress').innerText").split() == ["60%", "50%"]
+    for scheme in SCHEMES:
+        force_colors(tab, scheme)
+        bars = [f"li:nth-child({place}) .bar" for place in [1, 2]]
+        heights = [share_changed(tab, bar) * box_of(tab, bar)["height"] for bar in bars]
+        assert 6 < heights[0] < heights[1] - 12, f"The bars that show are {heights} pixels tall"
+
+
+run_checks([a_journey_can_be_followed, the_book_has_bars])
