@@ -98,4 +98,60 @@ def the_book_has_bars(browser, address):
         assert 6 < heights[0] < heights[1] - 12, f"The bars that show are {heights} pixels tall"
 
 
-run_checks([a_journey_can_be_followed, the_book_has_bars])
+# Gives an id to each element that has no words and nothing in it, and so can only be a mark.
+FIND_MARKS = """scope => [...document.querySelectorAll(`${scope} :is(div, span, li):empty, ${scope} .scale`)]
+  .filter(it => it.offsetWidth > 1 && it.offsetHeight > 1)
+  .map((it, i) => [`#${it.id = `mark-${i}`}`, [...it.classList]])"""
+
+
+def expect_every_mark_to_show(tab, scope):
+    """Hiding a mark, or taking a class off it, has to show in forced colors if it does in ordinary ones."""
+    marks = {tuple(classes): selector for selector, classes in tab.run(f"({FIND_MARKS})('{scope}')")}
+    trials = [
+        (classes, selector, change)
+        for classes, selector in marks.items()
+        for change in ["style.opacity = 0", *(f"classList.remove('{name}')" for name in classes[1:])]
+    ]
+    telling = [trial for trial in trials if share_changed(tab, *trial[1:]) > 0.15]
+    assert telling
+    for scheme in SCHEMES:
+        force_colors(tab, scheme)
+        lost = [(classes, change) for classes, it, change in telling if share_changed(tab, it, change) <= 0.15]
+        assert not lost, f"In the {scheme} scheme, these don't show: {lost}"
+
+
+def every_mark_shows(browser, address):
+    tab = resume(browser, address, 2)
+    tab.click("I can't find it")
+    press(tab, "n")
+    expect_every_mark_to_show(tab, ".game")
+    finish_watch(browser, address, 1, [], [60, 60])
+    expect_every_mark_to_show(finish_watch(browser, address, 2, [60, 55, 50], [45, 50]), "dialog")
+
+
+def expect_its_own_colors(tab, box):
+    ordinary = pixels(tab, box)
+    for scheme in SCHEMES:
+        force_colors(tab, scheme)
+        count = sum(map(differ, ordinary, pixels(tab, box)))
+        assert count == 0, f"The {scheme} scheme changes {count} pixels"
+    force_colors(tab, None)
+
+
+def the_picture_keeps_its_colors(browser, address):
+    """The panel's words name its colors. Number 2 has a false outline, whose green has a legend."""
+    tab = resume(browser, address, 10)
+    press(tab, "1")
+    tab.run(f"document.querySelector('{marker(3)}').focus()")
+    boxes = [box_of(tab, marker(number)) for number in [1, 2, 3, 4]]
+    x, y = boxes[0]["left"] - 10, min(box["top"] for box in boxes) - 30
+    figures = dict(x=x, y=y, width=boxes[3]["right"] + 10 - x, height=max(box["bottom"] for box in boxes) + 10 - y)
+    expect_its_own_colors(tab, figures)
+    press(tab, "a")
+    tab.click("The lie")
+    tab.wait_until("document.querySelector('.fill').getBBox().width > 0")
+    expect_its_own_colors(tab, figures)
+    expect_its_own_colors(tab, {**box_of(tab, ".legend"), "width": 8, "height": 8, "y": box_of(tab, ".legend")["y"] + 2})
+
+
+run_checks([a_journey_can_be_followed, the_book_has_bars, every_mark_shows, the_picture_keeps_its_colors])
