@@ -202,6 +202,12 @@ are in view, or for a click or a tap. An enabled button's text has a contrast of
 whether it's at rest, hovered, pressed or focused, and that goes for the figures' numbers too. All of
 this is only tested, the contrast by a script that reads screenshots.
 
+**High contrast hides nothing.** With the browser's forced colors, dark or light, the marks and charts tell
+all that they do in ordinary colors. The bars and scales take the scheme's colors. A caught camp is a full
+dot, an escaped one a diamond, and one to come a hollow dot. The picture keeps its own colors, and so do its
+numbers, rings and lines, and the green of its legend. This is only tested, by a script that reads
+screenshots of Chromium's emulation.
+
 ## Choices that the brief left open
 
 - A direction's size is in degrees on the ground. A length's is a percentage of the true length on

@@ -106,10 +106,9 @@ FIND_MARKS = """scope => [...document.querySelectorAll(`${scope} :is(div, span, 
 
 def expect_every_mark_to_show(tab, scope):
     """Hiding a mark, or taking a class off it, has to show in forced colors if it does in ordinary ones."""
-    marks = {tuple(classes): selector for selector, classes in tab.run(f"({FIND_MARKS})('{scope}')")}
     trials = [
         (classes, selector, change)
-        for classes, selector in marks.items()
+        for selector, classes in tab.run(f"({FIND_MARKS})('{scope}')")
         for change in ["style.opacity = 0", *(f"classList.remove('{name}')" for name in classes[1:])]
     ]
     telling = [trial for trial in trials if share_changed(tab, *trial[1:]) > 0.15]
@@ -121,9 +120,17 @@ def expect_every_mark_to_show(tab, scope):
 
 
 def every_mark_shows(browser, address):
-    tab = resume(browser, address, 2)
-    tab.click("I can't find it")
-    press(tab, "n")
+    """On two of the scales, a catch and an escape lie in the same place, each way up."""
+    lies = [("length", 60, 0), ("length", 60, 1), ("direction", 34, 1), ("direction", 34, 0)]
+    lies += [("outline", 70, 0), ("outline", 30, 1)]
+    verdicts = [
+        {"lie": {"fault": fault, "amount": size}, "kind": "ox", "liar": 0, "accused": accused}
+        for fault, size, accused in lies
+    ]
+    journey = json.dumps({"seed": 1, "verdicts": verdicts})
+    tab = Tab(browser, address, HELPERS + f"sessionStorage.journey = `{journey}`")
+    resize(tab, 1440, 900)
+    settle(tab)
     expect_every_mark_to_show(tab, ".game")
     finish_watch(browser, address, 1, [], [60, 60])
     expect_every_mark_to_show(finish_watch(browser, address, 2, [60, 55, 50], [45, 50]), "dialog")

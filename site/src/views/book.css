@@ -29,3 +29,8 @@ dd { margin: 0; font-size: 1.15rem; font-weight: 600; }
 li { display: grid; justify-items: center; margin: 0; font-size: 0.68rem; }
 .bar { width: 70%; border-radius: 3px 3px 0 0; background: var(--gold); }
 .bar.none { height: 2px; background: var(--muted-foreground); }
+
+@media (forced-colors: active) {
+  .progress { outline: 1px solid GrayText; }
+  .bar, .bar.none { background: CanvasText; }
+}

@@ -9,3 +9,8 @@ strong { color: var(--gold); font-weight: 600; }
 .legend { padding-left: 0.6rem; border-left: 0.6rem solid var(--changed); }
 .segmented { display: grid; grid-template-columns: 1fr 1fr; width: 100%; }
 .tally { display: flex; flex-wrap: wrap; justify-content: space-between; gap: 0 1rem; font-size: 0.85rem; }
+
+/* The legend's green is the picture's, which high contrast leaves alone. */
+@media (forced-colors: active) {
+  .legend { forced-color-adjust: none; color: CanvasText; }
+}

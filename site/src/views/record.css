@@ -26,3 +26,9 @@ dd { font-weight: 600; }
 .route { display: flex; gap: min(0.85rem, 2.2vw); margin: 0; padding: 0.4rem 2px; list-style: none; }
 .route .dot { margin: 0; }
 .here { outline: 1px solid var(--cream); outline-offset: 3px; }
+
+/* High contrast drops any background that isn't one of its own colors. */
+@media (forced-colors: active) {
+  .dot.caught { background: CanvasText; }
+  .scale::before { background: CanvasText; opacity: 0.45; }
+}

@@ -40,7 +40,9 @@
 }
 
 .vista { aspect-ratio: 5; overflow: hidden; border-radius: var(--radius); }
-.camp { position: relative; width: 100cqw; animation: appear 0.7s; }
+
+/* The numbers and rings are part of the picture, which keeps its colors in high contrast. */
+.camp { position: relative; width: 100cqw; animation: appear 0.7s; forced-color-adjust: none; }
 canvas { display: block; width: 100%; height: auto; }
 
 .marker {
