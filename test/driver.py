@@ -35,9 +35,9 @@ class Site(http.server.SimpleHTTPRequestHandler):
 class Browser:
     """Chromium, which takes commands on descriptor 3 and answers on descriptor 4."""
 
-    def __init__(self, program, profile):
+    def __init__(self, program, profile, more_flags):
         flags = ["--headless", "--remote-debugging-pipe", f"--user-data-dir={profile}"]
-        flags.append("--disable-background-networking")
+        flags += ["--disable-background-networking", *more_flags]
         if os.environ.get("STET_NO_BROWSER_SANDBOX"):
             flags.append("--no-sandbox")
         self.process = subprocess.Popen(
@@ -111,7 +111,7 @@ class Tab:
         self.browser.call("Target.closeTarget", targetId=self.target)
 
 
-def run_checks(checks):
+def run_checks(checks, flags=()):
     named = os.environ.get("CHROME") or os.environ.get("CHROME_PATH")
     program = named or shutil.which("chromium") or shutil.which("google-chrome")
     if not program:
@@ -124,7 +124,7 @@ def run_checks(checks):
     # Each has a browser of its own, since Chromium gives up on graphics that keep crashing.
     for check in checks:
         with tempfile.TemporaryDirectory(ignore_cleanup_errors=True) as profile:
-            browser = Browser(program, profile)
+            browser = Browser(program, profile, flags)
             try:
                 check(browser, address)
             finally:

@@ -1,0 +1,37 @@
+#!/usr/bin/env python3
+"""Plays the built site in a Chromium that has a minimum font size, and measures the figures' numbers."""
+import math
+
+from driver import run_checks
+from screen import box_of, marker, press, resize, resume
+
+DISC_UNITS = 30.72  # A disc's usual width, in the picture's units.
+
+
+def holds(outer, inner):
+    return all(outer[low] <= inner[low] and inner[high] <= outer[high] for low, high in [("left", "right"), ("top", "bottom")])
+
+
+def expect_a_usual_number(tab, number):
+    selector = f"{marker(number)} span"
+    disc, digit = box_of(tab, selector), tab.run(f"textBox(document.querySelector('{selector}'))")
+    usual = DISC_UNITS * box_of(tab, "canvas")["width"] / 1600
+    size = f"Number {number}'s disc is {disc['width']:.1f} by {disc['height']:.1f}, and not {usual:.1f} each way"
+    assert abs(disc["width"] - usual) < 0.5 and abs(disc["height"] - usual) < 0.5, size
+    middle = (disc["x"] + usual / 2, disc["y"] + usual / 2)
+    corners = [(digit[x], digit[y]) for x in ["left", "right"] for y in ["top", "bottom"]]
+    assert all(math.dist(middle, it) < usual / 2 for it in corners), f"The digit {number} spills out of its disc"
+    assert digit["height"] > usual / 2, f"The digit {number} is too small"
+
+
+def a_close_up_shows_its_number(browser, address):
+    tab = resume(browser, address, 0)
+    resize(tab, 390, 700)
+    press(tab, "5 z")
+    expect_a_usual_number(tab, 5)
+    assert holds(box_of(tab, ".zoomable-frame"), box_of(tab, f"{marker(5)} span"))
+
+
+for minimum in [12, 24, 0]:
+    print(f"With a minimum of {minimum}", flush=True)
+    run_checks([a_close_up_shows_its_number], [f"--blink-settings=minimumFontSize={minimum}"])
