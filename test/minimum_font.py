@@ -32,6 +32,22 @@ def a_close_up_shows_its_number(browser, address):
     assert holds(box_of(tab, ".zoomable-frame"), box_of(tab, f"{marker(5)} span"))
 
 
+def every_close_up_fits(browser, address):
+    """The minimum also enlarges the words around the picture, which mustn't push it out of the window."""
+    tab = resume(browser, address, 10)
+    for width, height in [(320, 240), (640, 280), (1440, 900)]:
+        resize(tab, width, height)
+        window = dict(left=0, top=0, right=width, bottom=height)
+        for number in range(1, 10):
+            expect_a_usual_number(tab, number)
+            press(tab, f"{number} z")
+            expect_a_usual_number(tab, number)
+            assert holds(box_of(tab, ".zoomable-frame"), box_of(tab, f"{marker(number)} span"))
+            for part in [".zoomable-frame", ".zoomable-buttons", ".closer"]:
+                assert holds(window, box_of(tab, part)), (part, box_of(tab, part), window)
+        press(tab, "z")
+
+
 for minimum in [12, 24, 0]:
     print(f"With a minimum of {minimum}", flush=True)
-    run_checks([a_close_up_shows_its_number], [f"--blink-settings=minimumFontSize={minimum}"])
+    run_checks([a_close_up_shows_its_number, every_close_up_fits], [f"--blink-settings=minimumFontSize={minimum}"])
