@@ -208,6 +208,9 @@ dot, an escaped one a diamond, and one to come a hollow dot. The picture keeps i
 numbers, rings and lines, and the green of its legend. This is only tested, by a script that reads
 screenshots of Chromium's emulation.
 
+**The numbers are part of the picture.** They keep their size and shape whatever the browser's minimum
+font size. This is only tested, by a script, with minimums of 12 and 24.
+
 ## Choices that the brief left open
 
 - A direction's size is in degrees on the ground. A length's is a percentage of the true length on

@@ -21,6 +21,7 @@
   width: var(--closer-width);
   min-height: 2rem;
   padding: 0;
+  line-height: 1;
 }
 
 .stage :global(.zoomable-buttons) { inset: calc(100% + 0.5rem) calc(var(--closer-width) + 0.5rem) auto auto; }
@@ -71,15 +72,21 @@ canvas { display: block; width: 100%; height: auto; }
   pointer-events: none;
 }
 
-/* This has to stay within Body.label at any size. */
+@property --digit-size { syntax: "<length>"; inherits: false; initial-value: 0px; }
+
+/* This has to stay within Body.label at any size. A browser may enlarge small type, so it's set large
+   and scaled down. tan(atan2(a, b)) divides one length by another. */
 .marker span {
+  --digit-size: 1.2cqw;
   position: absolute;
   bottom: calc(100% + 0.2cqw);
   left: 50%;
   translate: -50%;
+  scale: tan(atan2(var(--digit-size), 100px));
+  transform-origin: bottom;
   width: 1.6em;
   border-radius: 50%;
-  font: 600 1.2cqw / 1.6 var(--font-sans);
+  font: 600 100px / 1.6 var(--font-sans);
   text-align: center;
   color: var(--cream);
   background: #2a1c40b8; /* Dark enough to read the number even over white. */
