@@ -61,11 +61,12 @@ class Browser:
 
     def receive(self):
         text = bytearray()
-        while (byte := self.process.stdout.read(1)) != b"\0":
-            if not byte:
+        while not text.endswith(b"\0"):
+            if not (waiting := self.process.stdout.peek()):
                 sys.exit("Chromium has gone")
-            text += byte
-        return json.loads(text)
+            part, end, _ = waiting.partition(b"\0")
+            text += self.process.stdout.read(len(part + end))
+        return json.loads(text[:-1])
 
     def close(self):
         self.process.stdin.close()
