@@ -73,7 +73,8 @@ These must always hold:
 
 - **Saved verdicts are trusted.** A save belongs to one tab, and a journey shouldn't be lost or load
   slowly for the sake of checking it. So if it's edited by hand, or reloaded during a review just after
-  an update has changed that camp, the words can name one liar and the lines another.
+  an update has changed that camp, the words can name one liar and the lines another. A sunline that was
+  drawn in such a camp stays with its number.
 - **400 square units counts as visible, on a phone too,** since it has the zoom. That's about 20 pixels
   of an upright phone's screen until it's zoomed.
 - **A shadow's side may leave the picture or touch another,** so long as the lie is visible as it's
@@ -82,7 +83,21 @@ These must always hold:
 - **A search that finds no scene ends in an error,** and that journey can't go on. No real plan has come
   near that.
 - **A duplicated tab has a copy of each watch.** The two copies are one watch, so the book takes
-  whichever ends first, and the other's result is shown but not kept.
+  whichever ends first, and the other's result is shown but not kept. The page doesn't say so.
+- **"Forget my watches" doesn't reach a watch that another tab has failed to save.** It goes into the book
+  when that tab is reloaded.
+- **Part of a shadow may lie behind another figure,** in about one camp in 200. The most that's been seen
+  is 14% of one. Its tip has to be plain all the same.
+- **A hunt's close-up leaves out the liar's true shadow,** for the reason that's given above.
+- **The record can tell what kind of lie is next.** Each run of three camps has one of each kind, so at
+  camps 3, 6, 9 and 12 it's the kind with the fewest dots.
+- **A sunline may touch a lying ox's other horn,** and so seem to clear it. Only the taller horn's tip is
+  kept off the line.
+- **A length's size is measured on level ground,** and a slope can draw it quite differently. Shadows that
+  were "20% too long" have been drawn from 14% to 139% longer, so a subtle lie can look bolder than a bold one.
+- **The letter keys need a keyboard with Latin letters.** Each has a button that does the same.
+- **The page says little about what won't load.** While the fill's file can't be fetched, a review speaks
+  of green and shows none. Without WebAssembly, it says "Trying again…" for ever.
 
 ## The rules, and how they're kept
 
@@ -137,7 +152,7 @@ of the lie and the truth.
 **Until the verdict, only the shadows and the sunlines tell of the lie.** It's proved that in a hunt
 the liar's box is measured like any other, from its figure and the shadow that's drawn. The rest is only
 tested. A hunt's panel reads the same for each kind of lie in a journey, and for either way of lying in
-a watch.
+a watch. The record can still tell its kind, as the limits say.
 
 **A close-up cuts nothing off.** It's proved that:
 
@@ -147,8 +162,9 @@ a watch.
 - A review's box holds the boxes for both of the liar's shadows.
 
 It's only tested that a box fits what's painted, and that looking closer changes no pick, verdict,
-sunline or record. The proof is about the frame, and not the window: in a short window, or with a minimum
-font size set in the browser, a close-up can still cut something off. Both are open bugs in REVIEWS.md.
+sunline or record. The proof is about the frame, and not the window. It's only tested that the frame and its
+buttons come into the window. A script measures the rings in screenshots: each stays out of its figure's
+bounds, is at most 3 pixels thick, and when picked has a contrast of at least 3 to 1 with the ground.
 
 **A catch makes the next lie one level subtler, and an escape makes it one level bolder.** Giving up is
 an escape, and both stop at the ends of the nine levels. It's proved that each camp's lie has the size

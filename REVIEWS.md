@@ -1,5 +1,8 @@
 # Reviews
 
+The four bugs below are fixed, and a sliver of a close-up no longer counts as showing. The owner left the
+other questions as they are, and README.md gives each as a limit.
+
 ## 2027-01-08, after "Look closer" (621b7c3)
 
 Two bugs, both in how the picture fits the browser. I found no wrong verdict or record, no lost data
