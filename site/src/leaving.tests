@@ -1,5 +1,6 @@
 // Going to and fro between the journey and the watches.
 import test_tabs { BrowserTab, TestColor, css, wait }
+import ./looking { expect_whole_picture, on_desk, press_each, zoom }
 import ./playing { accuse, fresh_journey, resume, travel_on }
 import ./watching { choose, open_book, play, reload, size_shown, standing, watch_in }
 
@@ -71,4 +72,46 @@ test "each kind returns to its own camp, in its hunt or its review, and so does 
   expect tab.texts(css(".finding")) == finding
   expect standing(tab, :direction) == "0 – – |  | You left a watch at camp 3."
   expect standing(tab, :length) == "0 – – |  | You left a watch at camp 1."
+}
+
+test "coming back to the caravan keeps the pick, and shows the whole picture and the lie" {
+  set_time_limit(300s)
+  tab = on_desk(resume(fresh_journey))
+  press_each(tab, "3 z")
+  expect zoom(tab) > 1
+  choose(tab, :length)
+  back_to_caravan(tab)
+  expect_whole_picture(tab)
+  expect tab.is_enabled("Accuse the banner mast")
+
+  for key in ["a", "t", "z"] { tab.press(key) }
+  wait(1s)
+  expect zoom(tab) == 4 and tab.attribute("The truth", "aria-pressed") == "true"
+  choose(tab, :length)
+  back_to_caravan(tab)
+  expect_whole_picture(tab)
+  expect tab.attribute("The lie", "aria-pressed") == "true"
+  expect tab.texts(css(".finding"))[0].starts_with("Number 3 was honest. The liar was number 1.")
+}
+
+test "a watch that's left in its last review is in the book, and can be resumed for its result" {
+  set_time_limit(300s)
+  tab = on_desk(resume(fresh_journey))
+  choose(tab, :length)
+  expect play(tab, "GGG") == "60%/6 60%/6 60%/6"
+  finding = tab.texts(css(".finding"))
+  back_to_caravan(tab)
+  expect standing(tab, :length) == "1 – 60% | – | You left a watch at camp 3."
+
+  tab.click("Resume the watch on length")
+  wait(1s)
+  expect tab.is_visible("Camp 3") and tab.texts(css(".finding")) == finding
+  tab.click("See the result")
+  expect tab.is_visible("No size of lie was caught more often than it escaped.")
+  back_to_caravan(tab)
+  expect standing(tab, :length) == "1 – 60% | – | The next watch starts at 60%."
+
+  tab.click("Keep watch on length")
+  wait(1s)
+  expect tab.is_visible("Camp 1") and tab.is_visible("Escapes: 0 of 3")
 }

@@ -1,9 +1,11 @@
 import json
 import shading { vec2 }
 import test_tabs { BoundingBox, BrowserTab, css, wait }
+import ../looking { on_desk, press_each }
 import ../playing {
   accuse, fresh_journey, late_scene, on_canvas, past, resume, resume_after, resume_late, travel_on,
 }
+import ../watching { reload }
 import ../world/profile { ground_at }
 import ../world/shadow { Caster, Shadow }
 
@@ -148,6 +150,19 @@ test "a sunline passes through an honest tip and misses the false one, and is pa
     gap = (ends[1] - ends[0]).normalize_or_zero().cross(tip - ends[0]).abs()
     expect ends[1].y > tip.y and (if i == 0 { gap > 20 } else { gap < 1 })
   }
+}
+
+test "a journey has five sunlines, and neither a reload nor a new camp gives one back" {
+  set_time_limit(120s)
+  (tab, button) = (on_desk(resume(fresh_journey)), "Test it with a sunline (0 left)")
+  for number in 1..=6 { press_each(tab, "{number} s") }
+  expect tab.count(css(".sunline")) == 5 and tab.is_disabled(button)
+  reload(tab)
+  expect tab.count(css(".sunline")) == 5 and tab.is_disabled("Pick a shadow in the picture")
+  expect tab.count(css(".marker[aria-pressed=true]")) == 0
+  press_each(tab, "1 a n 2 s")
+  expect tab.is_visible("The White Pan") and tab.is_enabled("Accuse the dune ox")
+  expect tab.count(css(".sunline")) == 0 and tab.is_disabled(button)
 }
 
 test "a verdict zooms out to show the lines, and traces the true shadow from foot to tip" {

@@ -1,4 +1,5 @@
-import test_tabs { css, wait }
+import test_tabs { BrowserTab, css, wait }
+import ../looking { on_desk, press_each }
 import ../playing { finished_journey, past, resume_after }
 import ../rules/watch { played }
 import ../watching { choose, play, reload, resume_watch, size_shown, watch_in }
@@ -35,6 +36,46 @@ test "the last verdict leads to a logbook of all twelve camps, and then to a cle
   expect tab.is_visible("First Well") and tab.is_visible("I can't find it")
   expect tab.texts(css(".fault-outline dd")) == ["–", "–"]
   expect not tab.overflows_horizontally(css("html"))
+}
+
+// A journey that has reached its logbook, in which only these camps' lies escaped.
+fn finished_with(escaped: [Int]) -> BrowserTab {
+  verdicts =
+    List.filled_by(12, stop => past(:length, 40, if escaped.has(stop + 1) { 1 } else { 0 }))
+  on_desk(resume_after(verdicts))
+}
+
+test "the farewell goes by the number of catches" {
+  set_time_limit(240s)
+  (fewest, most, opening) = each(
+    (0, 3, "The shadows had it their own way."),
+    (4, 6, "The drivers would trust you with a watch"),
+    (7, 9, "Little gets past you."),
+    (10, 12, "They say that shadows straighten themselves"),
+  )
+  for catches in [fewest, most] {
+    tab = finished_with(List.filled_by(12 - catches, i => i + 1))
+    expect tab.is_visible("You caught {catches} of 12")
+    expect tab.texts(css(".farewell > p"))[0].starts_with(opening)
+  }
+}
+
+test "the logbook sorts by outcome, each escape keeps its mark, and the camp's keys do nothing" {
+  set_time_limit(120s)
+  tab = finished_with([2, 5, 11])
+  for order in ["1 3 4 6 7 8 9 10 12 2 5 11", "2 5 11 1 3 4 6 7 8 9 10 12"] {
+    tab.click("Outcome")
+    wait(1s)
+    expect tab.texts(css("tbody tr > :first-child")).join(" ") == order
+    expect tab.texts(css("tbody tr:has(.outcome.escaped) > :first-child")) == ["2", "5", "11"]
+  }
+
+  (screen, saved) = (tab.screen(), tab.stored(:tab, "journey"))
+  for key in ["1", "z", "a", "s", "t", "n"] {
+    press_each(tab, key)
+    expect tab.screen() == screen and tab.stored(:tab, "journey") == saved
+    expect tab.stored(:tab, "watches") is none
+  }
 }
 
 test "the longest watch ends with its result and all fourteen camps, and then offers another" {
