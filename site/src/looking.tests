@@ -3,13 +3,6 @@ import shading { Vec2, vec2 }
 import test_tabs { BoundingBox, BrowserTab, css, wait }
 import ./world/bounds { Bounds }
 
-pub fn press_each(tab: BrowserTab, keys: Str) {
-  for key in keys.words() {
-    tab.press(key)
-    wait(1s)
-  }
-}
-
 pub fn on_desk(tab: BrowserTab) -> BrowserTab {
   tab.resize(1440, 900)
   wait(1s)
@@ -25,7 +18,7 @@ pub fn in_picture(tab: BrowserTab, box: BoundingBox) -> Bounds {
 }
 
 // The part of the picture that's in the frame.
-pub fn shown(tab: BrowserTab) -> Bounds {
+pub fn part_in_frame(tab: BrowserTab) -> Bounds {
   in_picture(tab, tab.bounding_box(css(".zoomable-frame")))
 }
 
@@ -36,16 +29,16 @@ pub fn zoom(tab: BrowserTab) -> F64 {
 
 pub fn middle(part: Bounds) -> Vec2 { part.low.mix(part.high, 0.5) }
 
-// The ticket's places may be 15 units out.
+// The frame's middle has to be within 15 units of this point of the picture.
 pub fn expect_view(tab: BrowserTab, least_zoom: F64, most_zoom: F64, x: F32, y: F32) {
   expect least_zoom <= zoom(tab) <= most_zoom
-  expect (middle(shown(tab)) - vec2(x, y)).length() <= 15
+  expect (middle(part_in_frame(tab)) - vec2(x, y)).length() <= 15
 }
 
 pub fn expect_whole_picture(tab: BrowserTab) { expect_view(tab, 1, 1, 800, 500) }
 
 pub fn is_framed(tab: BrowserTab, target: Str) -> Bool {
-  (part, frame) = (in_picture(tab, tab.bounding_box(target)), shown(tab))
+  (part, frame) = (in_picture(tab, tab.bounding_box(target)), part_in_frame(tab))
   frame.has(part.low) and frame.has(part.high)
 }
 

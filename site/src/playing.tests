@@ -11,12 +11,34 @@ import ./rules/scene { Scene }
 // second is number 3, a sail wagon, whose shadow is too long.
 pub const fresh_journey = `{"seed": 1}`
 
-pub fn resume(saved: Str) -> BrowserTab {
-  tab = open_blank_tab()
+pub fn resume(saved: Str) -> BrowserTab { resume_in(open_blank_tab(), saved) }
+
+// Opens a saved journey in a blank tab, which the test may have set up first.
+pub fn resume_in(tab: BrowserTab, saved: Str) -> BrowserTab {
   tab.store(:tab, "journey", saved)
   tab.visit("/")
   wait(1s)
   tab
+}
+
+// A blank tab on a touch screen of this size.
+pub fn touch_screen(width: Int, height: Int) -> BrowserTab {
+  tab = open_blank_tab()
+  tab.add_touch_screen()
+  tab.resize(width, height)
+  tab
+}
+
+pub fn reload(tab: BrowserTab) {
+  tab.reload()
+  wait(1s)
+}
+
+pub fn press_each(tab: BrowserTab, keys: Str) {
+  for key in keys.words() {
+    tab.press(key)
+    wait(1s)
+  }
 }
 
 pub fn accuse(tab: BrowserTab, number: Int) {

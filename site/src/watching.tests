@@ -1,7 +1,7 @@
 // Steps that the tests of watches share.
 import json
 import test_tabs { BrowserTab, css, open_blank_tab, wait }
-import ./playing { fresh_journey, travel_on }
+import ./playing { fresh_journey, resume_in, travel_on }
 import ./rules/book { Entry }
 import ./rules/lie { Fault }
 import ./rules/rota { Rota, keeping }
@@ -22,16 +22,8 @@ pub fn choose(tab: BrowserTab, fault: Fault) {
 // Opens a tab that was left in this watch, since each camp takes a test some seconds to paint.
 pub fn resume_watch(watch: Watch, journey: Str = fresh_journey) -> BrowserTab {
   tab = open_blank_tab()
-  tab.store(:tab, "journey", journey)
   tab.store(:tab, "watches", json.encode(keeping(watch)))
-  tab.visit("/")
-  wait(1s)
-  tab
-}
-
-pub fn reload(tab: BrowserTab) {
-  tab.reload()
-  wait(1s)
+  resume_in(tab, journey)
 }
 
 pub fn watch_in(tab: BrowserTab) -> Watch {

@@ -1,7 +1,7 @@
 // Compares each box with the pixels that its figure and its shadow change in a painting.
 import ../rules/camp { Camp }
 import ../rules/plan { Plan, hardest_level }
-import ../rules/samples { level_camp, standing }
+import ../rules/samples { figure_at, level_camp }
 import ./pixels { painted }
 
 // The smallest tile that holds a figure's number, and every pixel that differs from bare ground.
@@ -48,7 +48,7 @@ test "a box holds all that's painted of a figure and its shadow, and little else
 }
 
 test "a box stops at the edge of the picture, where its shadow runs off" {
-  figure = standing(:sail_wagon, each(-30, 30), 45)
+  figure = figure_at(:sail_wagon, each(-30, 30), 45)
   camp = level_camp([figure])
   box = box_of(camp.terrain, figure, camp.honest_casters()[0])
   expect box.left == 0 or box.right == whole_canvas.right

@@ -1,7 +1,7 @@
 // Compares the marked ground with two paintings, one of the lie and one of the truth.
 import ../rules/lie { Lie }
 import ../rules/plan { Plan, hardest_level, lie_size }
-import ../rules/samples { level_camp, standing }
+import ../rules/samples { figure_at, level_camp }
 import ../world/figure { Kind }
 import ./pixels { painted, red }
 
@@ -52,8 +52,8 @@ test "an outline that only just passes has enough marked to see" {
 // The ox stands in the way of the liar's shadow, and so do its number and its own shadow.
 test "no mark is on a figure, a number or another shadow, whatever the liar's kind" {
   set_time_limit(180s)
-  liar = standing(each(Kind.all), 0, 85)
-  (alone, crowded) = (level_camp([liar]), level_camp([liar, standing(:ox, 0.5, 62)]))
+  liar = figure_at(each(Kind.all), 0, 85)
+  (alone, crowded) = (level_camp([liar]), level_camp([liar, figure_at(:ox, 0.5, 62)]))
   told = Lie { fault: :outline, amount: 75 }.falsify(alone.honest_casters()[0])
   expect 0 < checked_marks(crowded, 0, told) < checked_marks(alone, 0, told)
 }

@@ -1,13 +1,13 @@
 import random
 import ../rules/lie { Fault, Lie }
-import ../rules/samples { level_camp, standing }
+import ../rules/samples { figure_at, level_camp }
 import ../rules/scene { Scene }
 import ../world/sun { Sun }
 import ./pixels { painted }
 
 // The sail's foot is 2.5 meters up, so the shadows of the wheels and the deck lie above row 870.
 test "where a false shadow has the true one's shape, its color and its edges are the same" {
-  camp = level_camp([standing(:sail_wagon, 0, 80)])
+  camp = level_camp([figure_at(:sail_wagon, 0, 80)])
   told = Lie { fault: :outline, amount: 60 }.falsify(camp.honest_casters()[0])
   deck = Tile { left: 1100, top: 800, right: 1300, bottom: 870 }
   sail = Tile { ..deck, top: 870, bottom: 1000 }
@@ -19,7 +19,7 @@ test "where a false shadow has the true one's shape, its color and its edges are
 // Row 1000 crosses only the bare pole of this mast's shadow. The sun is placed so that a turned
 // shadow runs straight down the picture too, since a slanted edge would seem wider along a row.
 test "every kind of shadow is fully dark inside, and fades over two or three pixels" {
-  camp = level_camp([standing(:lantern_mast, 0, 70)])
+  camp = level_camp([figure_at(:lantern_mast, 0, 70)])
   honest = camp.honest_casters()[0]
   lie = Lie { fault: each(Fault.all), amount: each(-15, 15) }
   bearing = if lie.fault == :direction { -10 * lie.amount } else { 0 }
@@ -31,7 +31,7 @@ test "every kind of shadow is fully dark inside, and fades over two or three pix
 }
 
 test "tiles join without a seam" {
-  camp = level_camp([standing(:ox, 0, 80)])
+  camp = level_camp([figure_at(:ox, 0, 80)])
   whole = Tile { left: 1190, top: 400, right: 1230, bottom: 950 }
   cut = each(500, 790, 880)
   upper = painted(camp, camp.honest_casters(), Tile { ..whole, bottom: cut })

@@ -1,9 +1,9 @@
 import shading { vec2 }
-import ./samples { level_camp, standing }
+import ./samples { figure_at, level_camp }
 
 // In row 600, the first mast's shadow is in column 800, and the second's is in column 861.
 fn picked(x: F32, y: F32) -> Size? {
-  camp = level_camp([standing(:lantern_mast, 0, 80), standing(:lantern_mast, 4, 80)])
+  camp = level_camp([figure_at(:lantern_mast, 0, 80), figure_at(:lantern_mast, 4, 80)])
   shadow_at(camp.terrain, camp.honest_casters(), vec2(x, y))
 }
 

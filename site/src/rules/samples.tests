@@ -7,7 +7,7 @@ import ./camp { Camp }
 
 pub const sun_ahead = Sun { bearing: 0, reach: 500 }
 
-pub fn standing(kind: Kind, x: F32, y: F32) -> Figure {
+pub fn figure_at(kind: Kind, x: F32, y: F32) -> Figure {
   Figure { kind, foot: Terrain.level().spot(vec2(x, y)), facing: vec2(1, 0) }
 }
 

@@ -1,9 +1,9 @@
 import random
 import ./lie { Fault }
-import ./samples { level_camp, standing }
+import ./samples { figure_at, level_camp }
 
 fn is_accepted(x: F32, y: F32, lie: Lie) -> Bool {
-  Scene.accept(level_camp([standing(:ox, x, y)]), 0, lie) is not none
+  Scene.accept(level_camp([figure_at(:ox, x, y)]), 0, lie) is not none
 }
 
 test "a lie that's too small to see is refused" {
@@ -19,7 +19,7 @@ test "a false length is refused right under the sun" {
 test "a false shadow may not leave the picture, or cross another" {
   turned = Lie { fault: :direction, amount: 30 }
   expect is_accepted(0, 80, turned) and not is_accepted(-40, 80, turned)
-  camp = level_camp([standing(:ox, -12, 80), standing(:ox, 0, 80)])
+  camp = level_camp([figure_at(:ox, -12, 80), figure_at(:ox, 0, 80)])
   expect Scene.accept(camp, 1, turned) is none
 }
 

@@ -38,7 +38,7 @@ test "the second catch on the subtlest level ends a watch, though others came be
   expect watch.is_over() and watch.result() == 25
 }
 
-// The ticket's rules, with a tally for each level.
+// A watch as README.md describes it, with a tally for each level.
 data Model {
   level: Int,
   caught: List<Int> = List.filled(9, 0),

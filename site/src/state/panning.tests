@@ -1,7 +1,7 @@
 // How a close-up gets on with the rest of the page.
 import test_tabs { BrowserTab, css, wait }
-import ../looking { expect_view, expect_whole_picture, middle, on_desk, press_each, shown, zoom }
-import ../playing { click_at, first_scene, fresh_journey, resume, resume_after }
+import ../looking { expect_view, expect_whole_picture, middle, on_desk, part_in_frame, zoom }
+import ../playing { click_at, first_scene, fresh_journey, press_each, resume, resume_after }
 import ../rules/construction { Construction }
 
 with test_tabs
@@ -12,7 +12,7 @@ test "in a hunt, the liar's close-up leaves no room for its true shadow" {
   tab = on_desk(resume_after([], seed: 424242))
   press_each(tab, "4 z")
   expect_view(tab, 2.7, 3.2, 950, 630)
-  expect shown(tab).high.x > 1188 and shown(tab).high.y < 826
+  expect part_in_frame(tab).high.x > 1188 and part_in_frame(tab).high.y < 826
   press_each(tab, "a z")
   expect_view(tab, 2.3, 2.8, 950, 655)
 }
@@ -41,24 +41,24 @@ test "a close-up can be dragged, zoomed and picked from, and Z returns to it" {
   set_time_limit(120s)
   (tab, scene) = (on_desk(resume(fresh_journey)), first_scene())
   press_each(tab, "2 z")
-  close_up = shown(tab)
+  close_up = part_in_frame(tab)
   tab.point_at(css(".zoomable-frame"), 300, 100)
   tab.pointer_down()
   tab.point_at(css(".zoomable-frame"), 250, 100)
   wait(1s)
   tab.pointer_up()
   wait(1s)
-  expect middle(shown(tab)).x > middle(close_up).x + 10
+  expect middle(part_in_frame(tab)).x > middle(close_up).x + 10
   press_each(tab, "z")
-  expect shown(tab) == close_up
+  expect part_in_frame(tab) == close_up
   tab.click("Zoom in")
   wait(1s)
   expect zoom(tab) == 4
   press_each(tab, "z")
-  expect shown(tab) == close_up
+  expect part_in_frame(tab) == close_up
 
   click_at(tab, Construction(scene.camp, scene.casters()[0]).tip)
-  expect tab.is_enabled("Accuse the house wagon") and shown(tab) == close_up
+  expect tab.is_enabled("Accuse the house wagon") and part_in_frame(tab) == close_up
 
   // A step aside and back leaves the close-up showing.
   press_each(tab, "2")

@@ -1,9 +1,9 @@
 // The watch book, from several tabs and over reloads.
 import test_tabs { BrowserTab, css, role, wait }
-import ../playing { fresh_journey, resume }
+import ../playing { fresh_journey, reload, resume }
 import ../rules/watch { Watch, played }
 import ../watching {
-  choose, open_book, write_in_book, play, reload, resume_watch, size_shown, standing, watch_in,
+  choose, open_book, play, resume_watch, size_shown, standing, watch_in, write_in_book,
 }
 
 with test_tabs

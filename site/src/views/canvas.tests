@@ -26,7 +26,7 @@ fn edge_of(camp: Camp, caster: Caster) -> List<Tile> {
   List.filled_by(24, i => edge[(2 * i + 1) * edge.size / 48])
 }
 
-fn shown(tab: BrowserTab, pixels: [Tile]) -> List<u32> {
+fn colors_at(tab: BrowserTab, pixels: [Tile]) -> List<u32> {
   scale = tab.bounding_box(css("canvas")).width / pixels_across
   pixels.map(pixel => {
     (x, y) = (F64(pixel.left) + 0.5, F64(pixel.top) + 0.5)
@@ -41,7 +41,7 @@ fn liars_shown(tab: BrowserTab, camp: Camp, casters: [Caster], land: Land) -> Li
   for i, honest in camp.honest_casters() {
     var edge = edge_of(camp, honest)
     if casters[i] != honest { edge.append(edge_of(camp, casters[i])) }
-    seen = shown(tab, edge)
+    seen = colors_at(tab, edge)
     expect seen == edge.flat_map(pixel => painted(camp, casters, pixel, land: land))
     truthful = edge.flat_map(pixel => painted(camp, camp.honest_casters(), pixel, land: land))
     if seen != truthful { liars.push(i + 1) }

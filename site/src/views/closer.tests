@@ -1,10 +1,14 @@
-// The ticket's seven cases of looking closer, the button's place, and the help.
+// What "Look closer" shows in a hunt and in a review, where its button is, and its line in the
+// help.
 import shading { vec2 }
-import test_tabs { css, open_blank_tab, wait }
+import test_tabs { css, wait }
 import ../looking {
-  expect_view, expect_whole_picture, is_framed, on_desk, press_each, shown, shows_figure, zoom,
+  expect_view, expect_whole_picture, is_framed, on_desk, part_in_frame, shows_figure, zoom,
 }
-import ../playing { first_scene, fresh_journey, resume, resume_after, resume_late }
+import ../playing {
+  first_scene, fresh_journey, press_each, resume, resume_after, resume_in, resume_late,
+  touch_screen,
+}
 import ../rules/construction { Construction }
 import ../watching { choose, give_verdict, open_book, watch_in }
 
@@ -18,7 +22,8 @@ test "Z shows the picked figure's close-up, and then the whole picture" {
   expect_whole_picture(tab)
   press_each(tab, "2 z")
   expect_view(tab, 2.2, 2.8, 448, 643)
-  expect shows_figure(tab, 2) and shown(tab).has(Construction(scene.camp, scene.casters()[1]).tip)
+  expect shows_figure(tab, 2)
+    and part_in_frame(tab).has(Construction(scene.camp, scene.casters()[1]).tip)
   press_each(tab, "z")
   expect_whole_picture(tab)
   expect tab.is_enabled("Accuse the covered wagon")
@@ -75,7 +80,7 @@ test "a close-up stops at the picture's edge, and in a review it holds all of th
   tab = on_desk(resume_late(10))
   press_each(tab, "1 z")
   expect_view(tab, 4, 4, 200, 534)
-  expect shown(tab).low.x.abs() < 0.1
+  expect part_in_frame(tab).low.x.abs() < 0.1
   press_each(tab, "2 a z")
   tab.click("The lie")
   expect 2.7 <= zoom(tab) <= 3.4 and is_framed(tab, css(".fill"))
@@ -86,22 +91,17 @@ test "a review's close-up is the liar's, and holds still for both of its shadows
   tab = on_desk(resume_after([], seed: 424242))
   press_each(tab, "1 a z")
   expect_view(tab, 2.3, 2.8, 950, 655)
-  frame = shown(tab)
+  frame = part_in_frame(tab)
   expect shows_figure(tab, 4) and frame.has(vec2(1188, 826)) and is_framed(tab, css(".outline"))
   for _ in 0..2 {
     press_each(tab, "t")
-    expect shown(tab) == frame
+    expect part_in_frame(tab) == frame
   }
 }
 
 test "on a phone, two taps make a figure large enough to judge" {
   set_time_limit(120s)
-  tab = open_blank_tab()
-  tab.add_touch_screen()
-  tab.resize(390, 800)
-  tab.store(:tab, "journey", fresh_journey)
-  tab.visit("/")
-  wait(1s)
+  tab = resume_in(touch_screen(390, 800), fresh_journey)
   tab.tap("5: strider")
   tab.tap("Look closer")
   wait(1s)
@@ -121,10 +121,10 @@ test "a watch has close-ups too, but not behind its book or in the next camp" {
   expect zoom(tab) > 1 and shows_figure(tab, liar + 1) and is_framed(tab, css(".fill"))
   expect tab.is_visible("Escapes: 1 of 3")
 
-  frame = shown(tab)
+  frame = part_in_frame(tab)
   open_book(tab)
   press_each(tab, "z")
-  expect shown(tab) == frame
+  expect part_in_frame(tab) == frame
   press_each(tab, "escape n")
   expect tab.is_visible("I can't find it") and tab.is_disabled("Look closer")
   expect_whole_picture(tab)

@@ -1,6 +1,6 @@
 // The keyboard in a picture that's zoomed in.
 import test_tabs { BoundingBox, BrowserTab, css, wait }
-import ../playing { fresh_journey, resume, resume_late }
+import ../playing { fresh_journey, press_each, resume, resume_late }
 
 with test_tabs
 
@@ -16,7 +16,7 @@ fn zoomed_first_camp() -> BrowserTab {
   tab
 }
 
-fn picture(tab: BrowserTab) -> BoundingBox { tab.bounding_box(css("canvas")) }
+fn canvas_box(tab: BrowserTab) -> BoundingBox { tab.bounding_box(css("canvas")) }
 
 // Whether a figure and its number are both inside a part of the window.
 fn is_within(tab: BrowserTab, number: Int, room: BoundingBox) -> Bool {
@@ -33,22 +33,17 @@ fn is_in_frame(tab: BrowserTab, number: Int) -> Bool {
   is_within(tab, number, tab.bounding_box(css(".zoomable-frame")))
 }
 
-fn press(tab: BrowserTab, key: Str) {
-  tab.press(key)
-  wait(1s)
-}
-
 test "a number key brings its figure into the frame, and then moves nothing" {
   set_time_limit(120s)
   tab = zoomed_first_camp()
-  before = picture(tab)
+  before = canvas_box(tab)
   expect not is_in_frame(tab, 1)
-  press(tab, "1")
-  after = picture(tab)
+  press_each(tab, "1")
+  after = canvas_box(tab)
   expect is_in_frame(tab, 1) and after.width == before.width
   expect tab.is_enabled("Accuse the house wagon")
-  press(tab, "1")
-  expect picture(tab) == after
+  press_each(tab, "1")
+  expect canvas_box(tab) == after
 }
 
 test "Tab brings each figure into the frame, and picks none" {
@@ -56,7 +51,7 @@ test "Tab brings each figure into the frame, and picks none" {
   tab = zoomed_first_camp()
   tab.focus(css(".zoomable-frame"))
   for number in 1..=6 {
-    press(tab, "tab")
+    press_each(tab, "tab")
     expect tab.is_focused(css(".marker", text: "{number}")) and is_in_frame(tab, number)
   }
 
@@ -65,10 +60,10 @@ test "Tab brings each figure into the frame, and picks none" {
 
 // The key has to leave the figure in the frame at the same zoom, and to move only if it must.
 fn expect_to_reach(tab: BrowserTab, key: Str, number: Int) {
-  (before, was_in_frame) = (picture(tab), is_in_frame(tab, number))
-  press(tab, key)
-  expect is_in_frame(tab, number) and (picture(tab).width - before.width).abs() < 0.01
-  expect (picture(tab) == before) == was_in_frame
+  (before, was_in_frame) = (canvas_box(tab), is_in_frame(tab, number))
+  press_each(tab, key)
+  expect is_in_frame(tab, number) and (canvas_box(tab).width - before.width).abs() < 0.01
+  expect (canvas_box(tab) == before) == was_in_frame
 }
 
 test "however the keyboard reaches a figure, and from whichever side, it's in the frame" {
@@ -103,18 +98,18 @@ test "however the keyboard reaches a figure, and from whichever side, it's in th
 test "a click or a tap on a figure that's half out of the frame moves nothing" {
   set_time_limit(120s)
   tab = zoomed_first_camp()
-  (before, frame) = (picture(tab), tab.bounding_box(css(".zoomable-frame")))
+  (before, frame) = (canvas_box(tab), tab.bounding_box(css(".zoomable-frame")))
   [.., banner, wagon, _, _] = tab.bounding_boxes(css(".marker span")) else panic("there are six")
   expect not is_in_frame(tab, 3) and not is_in_frame(tab, 4)
   tab.point_at(css(".zoomable-frame"), banner.x + 40.0 - frame.x, banner.y + 40.0 - frame.y)
   tab.pointer_down()
   tab.pointer_up()
   wait(1s)
-  expect tab.is_enabled("Accuse the banner mast") and picture(tab) == before
+  expect tab.is_enabled("Accuse the banner mast") and canvas_box(tab) == before
   tab.finger_down(css(".zoomable-frame"), wagon.x + 40.0 - frame.x, wagon.y + 40.0 - frame.y)
   tab.finger_up()
   wait(1s)
-  expect tab.is_enabled("Accuse the sail wagon") and picture(tab) == before
+  expect tab.is_enabled("Accuse the sail wagon") and canvas_box(tab) == before
 }
 
 test "in a short window, a figure that the keyboard picks is in the window too" {
@@ -126,7 +121,7 @@ test "in a short window, a figure that the keyboard picks is in the window too" 
   for number in [1, 4] {
     tab.hover(css(".fault-outline dl"))
     expect not is_within(tab, number, window)
-    press(tab, "{number}")
+    press_each(tab, "{number}")
     expect is_in_frame(tab, number) and is_within(tab, number, window)
   }
 }

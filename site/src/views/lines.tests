@@ -1,11 +1,11 @@
 import json
 import shading { vec2 }
 import test_tabs { BoundingBox, BrowserTab, css, wait }
-import ../looking { on_desk, press_each }
+import ../looking { on_desk }
 import ../playing {
-  accuse, fresh_journey, late_scene, on_canvas, past, resume, resume_after, resume_late, travel_on,
+  accuse, fresh_journey, late_scene, on_canvas, past, press_each, reload, resume, resume_after,
+  resume_late, travel_on,
 }
-import ../watching { reload }
 import ../world/profile { ground_at }
 import ../world/shadow { Caster, Shadow }
 

@@ -1,8 +1,8 @@
 import test_tabs { BrowserTab, css, wait }
-import ../looking { on_desk, press_each }
-import ../playing { finished_journey, past, resume_after }
+import ../looking { on_desk }
+import ../playing { finished_journey, past, press_each, reload, resume_after }
 import ../rules/watch { played }
-import ../watching { choose, play, reload, resume_watch, size_shown, watch_in }
+import ../watching { choose, play, resume_watch, size_shown, watch_in }
 
 with test_tabs
 

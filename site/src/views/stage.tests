@@ -1,9 +1,9 @@
 import shading { Vec2 }
 import test_tabs { BrowserTab, css, wait }
-import ../looking { on_desk, press_each }
+import ../looking { on_desk }
 import ../playing {
-  accuse, click_at, first_scene, fresh_journey, late_scene, on_canvas, past, resume, resume_after,
-  resume_late, travel_on,
+  accuse, click_at, first_scene, fresh_journey, late_scene, on_canvas, past, press_each, resume,
+  resume_after, resume_late, travel_on,
 }
 import ../rules/plan { Plan }
 import ../world/profile { ground_at }
@@ -11,7 +11,7 @@ import ../world/shadow { Shadow }
 
 with test_tabs
 
-fn picked(tab: BrowserTab) -> List<Text> { tab.texts(css(".marker[aria-pressed=true]")) }
+fn picked_numbers(tab: BrowserTab) -> List<Text> { tab.texts(css(".marker[aria-pressed=true]")) }
 
 test "a click on a shadow picks its figure, whether or not the view is zoomed" {
   set_time_limit(120s)
@@ -19,7 +19,7 @@ test "a click on a shadow picks its figure, whether or not the view is zoomed" {
   tips = scene.casters().map(caster => camera.project(caster.tip(scene.camp.terrain).point))
   for i, tip in reverse tips {
     click_at(tab, tip)
-    expect picked(tab) == ["{i + 1}"]
+    expect picked_numbers(tab) == ["{i + 1}"]
   }
 
   tab.click("Zoom in")
@@ -27,7 +27,7 @@ test "a click on a shadow picks its figure, whether or not the view is zoomed" {
   bases = scene.casters().map(caster => camera.project(caster.spine(scene.camp.terrain)[6].point))
   central = bases.find_last_where(at => 420 < at.x < 1180 and at.y < 740) else panic("none shows")
   click_at(tab, bases[central])
-  expect central > 0 and picked(tab) == ["{central + 1}"]
+  expect central > 0 and picked_numbers(tab) == ["{central + 1}"]
 }
 
 test "a click on the sky or on bare ground picks nobody, and nor does any click in a review" {
@@ -36,20 +36,21 @@ test "a click on the sky or on bare ground picks nobody, and nor does any click 
   (sky, bare_ground) = (vec2(800, 100), vec2(1450, 900))
   for point in [sky, bare_ground] {
     click_at(tab, point)
-    expect picked(tab) == []
+    expect picked_numbers(tab) == []
   }
 
   press_each(tab, "3")
   for point in [sky, bare_ground] {
     click_at(tab, point)
-    expect picked(tab) == ["3"]
+    expect picked_numbers(tab) == ["3"]
   }
 
   click_at(tab, vec2(450, 740))
   expect tab.is_enabled("Accuse the covered wagon")
   press_each(tab, "a")
   click_at(tab, vec2(740, 800))
-  expect picked(tab) == [] and tab.texts(css(".finding"))[0].starts_with("Number 2 was honest.")
+  expect picked_numbers(tab) == []
+    and tab.texts(css(".finding"))[0].starts_with("Number 2 was honest.")
 }
 
 // In this camp the shadow of number 4 passes behind the chimney of number 3.
@@ -92,7 +93,7 @@ test "a click on any part of a figure or a shadow picks its owner" {
       if around.any(offset => owner_of(scene, point + offset) != owner) { continue }
       tab.press(if owner == 0 { "2" } else { "1" })
       click_at(tab, point)
-      expect picked(tab) == ["{owner + 1}"]
+      expect picked_numbers(tab) == ["{owner + 1}"]
       clicks += 1
     }
   }

@@ -1,7 +1,7 @@
 // How the picture and its buttons fit a short window.
-import test_tabs { BrowserTab, css, open_blank_tab, wait }
-import ../looking { expect_view, expect_whole_picture, press_each, shown, shows_figure, zoom }
-import ../playing { first_scene, fresh_journey, resume }
+import test_tabs { BrowserTab, css, wait }
+import ../looking { expect_view, expect_whole_picture, part_in_frame, shows_figure, zoom }
+import ../playing { first_scene, fresh_journey, press_each, resume, resume_in, touch_screen }
 import ../rules/construction { Construction }
 
 with test_tabs
@@ -19,7 +19,8 @@ fn expect_all_in_window(tab: BrowserTab, width: Int, height: Int) {
 fn expect_the_masts_close_up(tab: BrowserTab) {
   scene = first_scene()
   expect_view(tab, 1.7, 2.1, 572, 706)
-  expect shows_figure(tab, 3) and shown(tab).has(Construction(scene.camp, scene.casters()[2]).tip)
+  expect shows_figure(tab, 3)
+    and part_in_frame(tab).has(Construction(scene.camp, scene.casters()[2]).tip)
 }
 
 fn swipe_up_beside_the_picture(tab: BrowserTab) {
@@ -40,12 +41,7 @@ fn scroll_picture_to(tab: BrowserTab, row: F64) {
 test "on a short touch screen, a close-up and a verdict are in the window with their buttons" {
   set_time_limit(180s)
   (width, height) = each((640, 280), (568, 260), (915, 300), (1280, 260))
-  tab = open_blank_tab()
-  tab.add_touch_screen()
-  tab.resize(width, height)
-  tab.store(:tab, "journey", fresh_journey)
-  tab.visit("/")
-  wait(1s)
+  tab = resume_in(touch_screen(width, height), fresh_journey)
   tab.tap("3: banner mast")
   tab.tap("Look closer")
   wait(1s)

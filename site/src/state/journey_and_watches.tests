@@ -1,8 +1,8 @@
 // Going to and fro between the journey and the watches.
 import test_tabs { BrowserTab, TestColor, css, wait }
-import ./looking { expect_whole_picture, on_desk, press_each, zoom }
-import ./playing { accuse, fresh_journey, resume, travel_on }
-import ./watching { choose, open_book, play, reload, size_shown, standing, watch_in }
+import ../looking { expect_whole_picture, on_desk, zoom }
+import ../playing { accuse, fresh_journey, press_each, reload, resume, travel_on }
+import ../watching { choose, open_book, play, size_shown, standing, watch_in }
 
 with test_tabs
 
@@ -41,7 +41,7 @@ test "a watch has no sunlines, and leaves the journey as it was" {
 }
 
 // Some colors from all over the ground.
-fn picture(tab: BrowserTab) -> List<TestColor> {
+fn ground_colors(tab: BrowserTab) -> List<TestColor> {
   List.filled_by(40, i => tab.color_at(css("canvas"), 20.0 * F64(i), 250.0 + 30.0 * F64(i % 8)))
 }
 
@@ -51,14 +51,14 @@ test "each kind returns to its own camp, in its hunt or its review, and so does 
   choose(tab, :direction)
   expect play(tab, "CC") == "34°/6 28°/6"
   travel_on(tab)
-  (shown, painted) = (tab.screen(), picture(tab))
+  (shown, painted) = (tab.screen(), ground_colors(tab))
   expect tab.is_visible("Camp 3") and size_shown(tab) == "23°"
 
   open_book(tab)
   tab.click(css("dialog button", text: "Back to the caravan"))
   expect tab.is_visible("First Well")
   choose(tab, :length)
-  expect picture(tab) != painted and play(tab, "G") == "60%/6"
+  expect ground_colors(tab) != painted and play(tab, "G") == "60%/6"
   finding = tab.texts(css(".finding"))
 
   open_book(tab)
@@ -66,7 +66,7 @@ test "each kind returns to its own camp, in its hunt or its review, and so does 
     == ["Resume the watch on direction", "Resume the watch on length", "Keep watch on outline"]
   choose(tab, :direction)
   reload(tab)
-  expect tab.screen() == shown and picture(tab) == painted
+  expect tab.screen() == shown and ground_colors(tab) == painted
   choose(tab, :length)
   expect tab.is_visible("Camp 1") and tab.is_visible("Escapes: 1 of 3")
   expect tab.texts(css(".finding")) == finding
