@@ -1,4 +1,4 @@
-// Steps that the tests of close-ups share.
+// Steps that are shared by the tests of what's in the frame and in the window.
 import shading { Vec2, vec2 }
 import test_tabs { BoundingBox, BrowserTab, css, wait }
 import ./world/bounds { Bounds }
@@ -9,21 +9,45 @@ pub fn on_desk(tab: BrowserTab) -> BrowserTab {
   tab
 }
 
-// Where something on the screen is, in the picture's units.
-pub fn in_picture(tab: BrowserTab, box: BoundingBox) -> Bounds {
-  canvas = tab.bounding_box(css("canvas"))
-  scale = F32(1600.0 / canvas.width)
-  low = vec2(F32(box.x - canvas.x), F32(box.y - canvas.y)) * scale
-  Bounds { low, high: low + vec2(F32(box.width), F32(box.height)) * scale }
+pub fn zoom_right_in(tab: BrowserTab) {
+  while tab.is_enabled("Zoom in") { tab.click("Zoom in") }
+  wait(1s)
 }
 
-// The part of the picture that's in the frame.
+// The frame that the picture is zoomed in.
+pub fn frame_of(tab: BrowserTab) -> BoundingBox { tab.bounding_box(css(".zoomable-frame")) }
+
+pub fn window_of(width: Int, height: Int) -> BoundingBox {
+  BoundingBox { x: 0, y: 0, width: F64(width), height: F64(height) }
+}
+
+// A figure's button and its number.
+pub fn parts_of_figure(number: Int) -> List<Text> {
+  [".marker", ".marker span"].map(selector => css(selector, text: "{number}"))
+}
+
+// Whether all of these are wholly inside the frame or the window. Not even a fraction of a pixel
+// may be out.
+pub fn are_inside(tab: BrowserTab, targets: [Text], room: BoundingBox) -> Bool {
+  targets.all(target => {
+    box = tab.bounding_box(target)
+    room.x <= box.x
+      and box.x + box.width <= room.x + room.width
+      and room.y <= box.y
+      and box.y + box.height <= room.y + room.height
+  })
+}
+
+// The part of the picture that's in the frame, in the picture's units.
 pub fn part_in_frame(tab: BrowserTab) -> Bounds {
-  in_picture(tab, tab.bounding_box(css(".zoomable-frame")))
+  (canvas, frame) = (tab.bounding_box(css("canvas")), frame_of(tab))
+  scale = F32(1600.0 / canvas.width)
+  low = vec2(F32(frame.x - canvas.x), F32(frame.y - canvas.y)) * scale
+  Bounds { low, high: low + vec2(F32(frame.width), F32(frame.height)) * scale }
 }
 
 pub fn zoom(tab: BrowserTab) -> F64 {
-  scale = tab.bounding_box(css("canvas")).width / tab.bounding_box(css(".zoomable-frame")).width
+  scale = tab.bounding_box(css("canvas")).width / frame_of(tab).width
   (scale * 1000.0).round() / 1000.0
 }
 
@@ -36,13 +60,3 @@ pub fn expect_view(tab: BrowserTab, least_zoom: F64, most_zoom: F64, x: F32, y: 
 }
 
 pub fn expect_whole_picture(tab: BrowserTab) { expect_view(tab, 1, 1, 800, 500) }
-
-pub fn is_framed(tab: BrowserTab, target: Str) -> Bool {
-  (part, frame) = (in_picture(tab, tab.bounding_box(target)), part_in_frame(tab))
-  frame.has(part.low) and frame.has(part.high)
-}
-
-// Whether a figure's button and its number are both in the frame.
-pub fn shows_figure(tab: BrowserTab, number: Int) -> Bool {
-  [".marker", ".marker span"].all(selector => is_framed(tab, css(selector, text: "{number}")))
-}

@@ -67,31 +67,6 @@ test "a close-up can be dragged, zoomed and picked from, and Z returns to it" {
   expect_whole_picture(tab)
 }
 
-// The picture's top edge may be a fraction of a pixel out, since a page scrolls by whole ones.
-fn is_in_window(tab: BrowserTab) -> Bool {
-  frame = tab.bounding_box(css(".zoomable-frame"))
-  frame.y > -1 and frame.y + frame.height < 361
-}
-
-test "a close-up brings back a picture that was scrolled out of the window" {
-  set_time_limit(120s)
-  tab = resume(fresh_journey)
-  tab.resize(390, 360)
-  press_each(tab, "5")
-
-  // The second time, the close-up is there already, but it isn't showing.
-  for _ in 0..2 {
-    tab.hover(css(".fault-outline dl"))
-    expect tab.bounding_box(css(".closer")).y < 0
-    press_each(tab, "z")
-    expect is_in_window(tab)
-    expect_view(tab, 2.1, 2.7, 1005, 638)
-  }
-
-  press_each(tab, "z")
-  expect_whole_picture(tab)
-}
-
 test "the keys go on working when a new camp disables the button that had the focus" {
   set_time_limit(120s)
   tab = resume(fresh_journey)

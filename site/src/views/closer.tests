@@ -3,7 +3,8 @@
 import shading { vec2 }
 import test_tabs { css, wait }
 import ../looking {
-  expect_view, expect_whole_picture, is_framed, on_desk, part_in_frame, shows_figure, zoom,
+  are_inside, expect_view, expect_whole_picture, frame_of, on_desk, part_in_frame, parts_of_figure,
+  zoom, zoom_right_in,
 }
 import ../playing {
   first_scene, fresh_journey, press_each, resume, resume_after, resume_in, resume_late,
@@ -22,7 +23,7 @@ test "Z shows the picked figure's close-up, and then the whole picture" {
   expect_whole_picture(tab)
   press_each(tab, "2 z")
   expect_view(tab, 2.2, 2.8, 448, 643)
-  expect shows_figure(tab, 2)
+  expect are_inside(tab, parts_of_figure(2), frame_of(tab))
     and part_in_frame(tab).has(Construction(scene.camp, scene.casters()[1]).tip)
   press_each(tab, "z")
   expect_whole_picture(tab)
@@ -33,8 +34,7 @@ test "Z shows the picked figure's close-up, and then the whole picture" {
 test "a close-up is the same from any view, a held Z acts once, and a pick keeps the zoom" {
   set_time_limit(120s)
   tab = on_desk(resume(fresh_journey))
-  while tab.is_enabled("Zoom in") { tab.click("Zoom in") }
-  wait(1s)
+  zoom_right_in(tab)
   for _ in 0..3 {
     tab.point_at(css(".zoomable-frame"), 1000, 50)
     tab.pointer_down()
@@ -58,7 +58,7 @@ test "a close-up is the same from any view, a held Z acts once, and a pick keeps
   expect zoom(tab) == before
   press_each(tab, "z")
   expect_view(tab, 2.2, 2.8, 798, 697)
-  expect shows_figure(tab, 4)
+  expect are_inside(tab, parts_of_figure(4), frame_of(tab))
 }
 
 test "a small figure's close-up stops at 4 times, and a verdict shows the whole picture" {
@@ -83,7 +83,8 @@ test "a close-up stops at the picture's edge, and in a review it holds all of th
   expect part_in_frame(tab).low.x.abs() < 0.1
   press_each(tab, "2 a z")
   tab.click("The lie")
-  expect 2.7 <= zoom(tab) <= 3.4 and is_framed(tab, css(".fill"))
+  expect 2.7 <= zoom(tab) <= 3.4
+  expect are_inside(tab, [css(".fill")], frame_of(tab))
 }
 
 test "a review's close-up is the liar's, and holds still for both of its shadows" {
@@ -92,7 +93,9 @@ test "a review's close-up is the liar's, and holds still for both of its shadows
   press_each(tab, "1 a z")
   expect_view(tab, 2.3, 2.8, 950, 655)
   frame = part_in_frame(tab)
-  expect shows_figure(tab, 4) and frame.has(vec2(1188, 826)) and is_framed(tab, css(".outline"))
+  expect are_inside(tab, parts_of_figure(4), frame_of(tab))
+  expect frame.has(vec2(1188, 826))
+  expect are_inside(tab, [css(".outline")], frame_of(tab))
   for _ in 0..2 {
     press_each(tab, "t")
     expect part_in_frame(tab) == frame
@@ -118,7 +121,9 @@ test "a watch has close-ups too, but not behind its book or in the next camp" {
   press_each(tab, "z")
   tab.click("The lie")
   liar = watch_in(tab).verdict()?.liar else panic("there's no verdict")
-  expect zoom(tab) > 1 and shows_figure(tab, liar + 1) and is_framed(tab, css(".fill"))
+  expect zoom(tab) > 1
+  expect are_inside(tab, parts_of_figure(liar + 1), frame_of(tab))
+  expect are_inside(tab, [css(".fill")], frame_of(tab))
   expect tab.is_visible("Escapes: 1 of 3")
 
   frame = part_in_frame(tab)
@@ -136,7 +141,7 @@ test "the button is in line with the zoom buttons, between the picture and the p
   for (width, height) in [(1440, 900), (667, 375), (390, 800), (320, 480)] {
     tab.resize(width, height)
     wait(1s)
-    (button, frame) = (tab.bounding_box("Look closer"), tab.bounding_box(css(".zoomable-frame")))
+    (button, frame) = (tab.bounding_box("Look closer"), frame_of(tab))
     others = tab.bounding_box(css(".zoomable-buttons"))
     expect button.y == others.y and button.height == others.height
     expect 0 < button.x - (others.x + others.width) < 12

@@ -1,46 +1,27 @@
 // The keyboard in a picture that's zoomed in.
 import test_tabs { BoundingBox, BrowserTab, css, wait }
+import ../looking { are_inside, frame_of, on_desk, parts_of_figure, zoom_right_in }
 import ../playing { fresh_journey, press_each, resume, resume_late }
 
 with test_tabs
 
-fn zoom_right_in(tab: BrowserTab) {
-  while tab.is_enabled("Zoom in") { tab.click("Zoom in") }
-  wait(1s)
-}
-
 fn zoomed_first_camp() -> BrowserTab {
-  tab = resume(fresh_journey)
-  tab.resize(1440, 900)
+  tab = on_desk(resume(fresh_journey))
   zoom_right_in(tab)
   tab
 }
 
 fn canvas_box(tab: BrowserTab) -> BoundingBox { tab.bounding_box(css("canvas")) }
 
-// Whether a figure and its number are both inside a part of the window.
-fn is_within(tab: BrowserTab, number: Int, room: BoundingBox) -> Bool {
-  [".marker", ".marker span"].all(selector => {
-    box = tab.bounding_boxes(css(selector))[number - 1]
-    room.x <= box.x
-      and box.x + box.width <= room.x + room.width
-      and room.y <= box.y
-      and box.y + box.height <= room.y + room.height
-  })
-}
-
-fn is_in_frame(tab: BrowserTab, number: Int) -> Bool {
-  is_within(tab, number, tab.bounding_box(css(".zoomable-frame")))
-}
-
 test "a number key brings its figure into the frame, and then moves nothing" {
   set_time_limit(120s)
   tab = zoomed_first_camp()
   before = canvas_box(tab)
-  expect not is_in_frame(tab, 1)
+  expect not are_inside(tab, parts_of_figure(1), frame_of(tab))
   press_each(tab, "1")
   after = canvas_box(tab)
-  expect is_in_frame(tab, 1) and after.width == before.width
+  expect are_inside(tab, parts_of_figure(1), frame_of(tab))
+  expect after.width == before.width
   expect tab.is_enabled("Accuse the house wagon")
   press_each(tab, "1")
   expect canvas_box(tab) == after
@@ -52,7 +33,8 @@ test "Tab brings each figure into the frame, and picks none" {
   tab.focus(css(".zoomable-frame"))
   for number in 1..=6 {
     press_each(tab, "tab")
-    expect tab.is_focused(css(".marker", text: "{number}")) and is_in_frame(tab, number)
+    expect tab.is_focused(css(".marker", text: "{number}"))
+    expect are_inside(tab, parts_of_figure(number), frame_of(tab))
   }
 
   expect tab.is_disabled("Pick a shadow in the picture")
@@ -60,9 +42,11 @@ test "Tab brings each figure into the frame, and picks none" {
 
 // The key has to leave the figure in the frame at the same zoom, and to move only if it must.
 fn expect_to_reach(tab: BrowserTab, key: Str, number: Int) {
-  (before, was_in_frame) = (canvas_box(tab), is_in_frame(tab, number))
+  (before, was_in_frame) =
+    (canvas_box(tab), are_inside(tab, parts_of_figure(number), frame_of(tab)))
   press_each(tab, key)
-  expect is_in_frame(tab, number) and (canvas_box(tab).width - before.width).abs() < 0.01
+  expect are_inside(tab, parts_of_figure(number), frame_of(tab))
+  expect (canvas_box(tab).width - before.width).abs() < 0.01
   expect (canvas_box(tab) == before) == was_in_frame
 }
 
@@ -82,7 +66,7 @@ test "however the keyboard reaches a figure, and from whichever side, it's in th
   // Number 1 keeps the focus while the picture goes elsewhere.
   for key in ["enter", "space"] {
     expect_to_reach(tab, "9", 9)
-    expect not is_in_frame(tab, 1)
+    expect not are_inside(tab, parts_of_figure(1), frame_of(tab))
     expect_to_reach(tab, key, 1)
   }
 
@@ -90,7 +74,7 @@ test "however the keyboard reaches a figure, and from whichever side, it's in th
   tab.focus(css(".zoomable-frame"))
   for arrow in ["up", "down", "right"] {
     for _ in 0..12 { tab.press(arrow) }
-    expect not is_in_frame(tab, 1)
+    expect not are_inside(tab, parts_of_figure(1), frame_of(tab))
     expect_to_reach(tab, "1", 1)
   }
 }
@@ -98,9 +82,10 @@ test "however the keyboard reaches a figure, and from whichever side, it's in th
 test "a click or a tap on a figure that's half out of the frame moves nothing" {
   set_time_limit(120s)
   tab = zoomed_first_camp()
-  (before, frame) = (canvas_box(tab), tab.bounding_box(css(".zoomable-frame")))
+  (before, frame) = (canvas_box(tab), frame_of(tab))
   [.., banner, wagon, _, _] = tab.bounding_boxes(css(".marker span")) else panic("there are six")
-  expect not is_in_frame(tab, 3) and not is_in_frame(tab, 4)
+  expect not are_inside(tab, parts_of_figure(3), frame_of(tab))
+  expect not are_inside(tab, parts_of_figure(4), frame_of(tab))
   tab.point_at(css(".zoomable-frame"), banner.x + 40.0 - frame.x, banner.y + 40.0 - frame.y)
   tab.pointer_down()
   tab.pointer_up()
@@ -110,18 +95,4 @@ test "a click or a tap on a figure that's half out of the frame moves nothing" {
   tab.finger_up()
   wait(1s)
   expect tab.is_enabled("Accuse the sail wagon") and canvas_box(tab) == before
-}
-
-test "in a short window, a figure that the keyboard picks is in the window too" {
-  set_time_limit(120s)
-  tab = resume(fresh_journey)
-  tab.resize(568, 360)
-  zoom_right_in(tab)
-  window = BoundingBox { x: 0, y: -1, width: 568, height: 362 }
-  for number in [1, 4] {
-    tab.hover(css(".fault-outline dl"))
-    expect not is_within(tab, number, window)
-    press_each(tab, "{number}")
-    expect is_in_frame(tab, number) and is_within(tab, number, window)
-  }
 }

@@ -2,8 +2,8 @@ import shading { Vec2 }
 import test_tabs { BrowserTab, css, wait }
 import ../looking { on_desk }
 import ../playing {
-  accuse, click_at, first_scene, fresh_journey, late_scene, on_canvas, past, press_each, resume,
-  resume_after, resume_late, travel_on,
+  click_at, first_scene, fresh_journey, late_scene, on_canvas, past, press_each, resume,
+  resume_after, resume_late,
 }
 import ../rules/plan { Plan }
 import ../world/profile { ground_at }
@@ -118,33 +118,4 @@ test "each number stays within the room that's kept for it, on a desk and on a p
       expect top <= y and y + number.height <= bottom
     }
   }
-}
-
-// The picture's top edge may be a fraction of a pixel out, since a page scrolls by whole ones.
-fn shows_whole_picture(tab: BrowserTab, window_height: Int) -> Bool {
-  picture = tab.bounding_box(css("canvas"))
-  picture.y > -1 and picture.y + picture.height < F64(window_height) + 1
-}
-
-test "on a phone that's held sideways, a verdict leaves the lines in view" {
-  set_time_limit(120s)
-  tab = resume(fresh_journey)
-  tab.resize(667, 375)
-  accuse(tab, 1)
-  expect shows_whole_picture(tab, 375) and tab.is_focused("Travel on")
-}
-
-test "whatever the window, the whole picture is in view after each move that changes it" {
-  set_time_limit(180s)
-  (width, height) = each((320, 480), (568, 360), (740, 340), (1280, 420))
-  tab = resume(fresh_journey)
-  tab.resize(width, height)
-  tab.click("I can't find it")
-  wait(1s)
-  expect shows_whole_picture(tab, height)
-  tab.reload()
-  wait(1s)
-  expect shows_whole_picture(tab, height) and tab.is_visible("Travel on")
-  travel_on(tab)
-  expect shows_whole_picture(tab, height) and tab.is_visible("The White Pan")
 }
