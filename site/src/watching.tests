@@ -6,6 +6,7 @@ import ./rules/book { Entry }
 import ./rules/lie { Fault }
 import ./rules/rota { Rota, keeping }
 import ./rules/watch { Watch }
+import ./rules/course { Course }
 
 pub fn open_book(tab: BrowserTab) {
   tab.click(if tab.is_visible("Keep watch") { "Keep watch" } else { "Watch book" })

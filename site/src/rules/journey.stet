@@ -1,13 +1,12 @@
 // A journey is one session: twelve camps, with one accusation at each.
 import json { Json }
+import ./course { Course, extends, is_fair_judging, is_fair_travel }
 import ./plan { Plan, lie_size }
 import ./puzzle { Puzzle }
 import ./verdict { Verdict, level_after, level_earned }
 
 pub const camp_count = 12
 pub const sunline_count = 5
-
-pub type Phase = hunting | reviewing | finished
 
 // A hint that was spent on one figure of one camp.
 pub data Sunline { stop: Size, figure: Size }
@@ -27,71 +26,35 @@ pub type Journey {
     @seed == old @seed and extends(@verdicts, old @verdicts) and extends(@sunlines, old @sunlines)
   }
 
-pub spec fn extends<T: Equal>(now: [T], before: [T]) -> Bool {
-  before.size <= now.size and now[..before.size] == before
-}
-
 pub Journey is Json
 
 pub fn Journey.new(seed: Int) -> Journey { Journey { seed } }
 
-pub fn Journey.phase(self) -> Phase {
-  if @is_reviewing {
-    :reviewing
-  } else if @verdicts.size == camp_count {
-    :finished
-  } else {
-    :hunting
-  }
+pub Journey is Course {
+  fn verdicts(self) -> [Verdict] { @verdicts }
+  fn is_reviewing(self) -> Bool { @is_reviewing }
+  fn is_over(self) -> Bool { @verdicts.size == camp_count }
+  fn plan_at(self, stop: Size) -> Plan { Plan(@seed, stop, level_after(@verdicts[..stop])) }
 }
 
-// The camp that's in view, counting from 0.
-pub fn Journey.stop(self) -> Size {
-  claim result < camp_count
+pub proof fn camps_follow_the_verdicts(journey: Journey) {
+  // The camp that's in view is one of the twelve, and the logbook comes only after all of them.
+  claim journey.stop() < camp_count
+  claim if journey.phase() == :finished { journey.verdicts.size == camp_count }
 
-  if @phase() == :hunting { @verdicts.size } else { @verdicts.size - 1 }
-}
-
-// The verdict on the camp that's in view, once there is one.
-pub fn Journey.verdict(self) -> Verdict? { @verdicts.get(@stop()) }
-
-pub fn Journey.plan(self) -> Plan {
   // Its lie is as subtle as the verdicts on all of the earlier camps have made it.
-  claim result.lie.amount.abs() == lie_size(result.lie.fault, level_earned(0, @verdicts[..@stop()]))
-
-  @plan_at(@stop())
+  spec (lie, earlier) = (journey.plan().lie, journey.verdicts[..journey.stop()])
+  claim lie.amount.abs() == lie_size(lie.fault, level_earned(0, earlier))
 }
 
-// The next camp depends on this one's verdict, so it's known only once that's given.
-pub fn Journey.next_plan(self) -> Plan? {
-  if @is_reviewing and @verdicts.size < camp_count { @plan_at(@verdicts.size) } else { none }
-}
-
-fn Journey.plan_at(self, stop: Size) -> Plan { Plan(@seed, stop, level_after(@verdicts[..stop])) }
-
-// With nobody accused, the player has given up.
 pub fn Journey.judge(edit self, puzzle: Puzzle, accused: Size?) {
-  // Nobody gets a second guess, and only the camp that's in view can be judged.
-  spec is_due = old @phase() == :hunting and puzzle.plan == old @plan()
-  claim if not is_due { identical(self, old self) }
-  claim @stop() == old @stop() and @plan() == old @plan() and @sunlines == old @sunlines
+  claim is_fair_judging(old self, self, puzzle, accused)
+  claim @sunlines == old @sunlines
 
-  // The verdict has that camp's own lie and liar, and whoever the player accused.
-  claim if is_due {
-    @phase() == :reviewing
-      and @verdicts.size == old @verdicts.size + 1
-      and @verdict() is some(verdict)
-      and @plan().scene() is some(scene)
-      and verdict.lie == scene.lie
-      and verdict.liar == scene.liar
-      and verdict.kind == scene.camp.figures[scene.liar].kind
-      and verdict.accused == accused
-  }
-
-  if @phase() != :hunting or puzzle.plan != @plan() { return }
-  @record(Verdict(puzzle.scene, accused))
+  if @awaits_verdict_on(puzzle) { @record(Verdict(puzzle.scene, accused)) }
 }
 
+// course.stet says why this is here, and isn't shared.
 fn Journey.record(edit self, verdict: Verdict) {
   require @phase() == :hunting
   claim @verdicts == old @verdicts + [verdict]
@@ -101,17 +64,8 @@ fn Journey.record(edit self, verdict: Verdict) {
 }
 
 pub fn Journey.travel_on(edit self) {
-  // A camp can't be skipped to keep a miss off the record.
-  claim @verdicts == old @verdicts and @sunlines == old @sunlines
-  claim if old @phase() != :reviewing { identical(self, old self) }
-
-  // It leads to the camp that was foretold, or after the last one to the logbook.
-  claim if old @phase() == :reviewing {
-    match old @next_plan() {
-      some(next) => @phase() == :hunting and @stop() == old @stop() + 1 and @plan() == next
-      none => @phase() == :finished and @verdicts.size == camp_count
-    }
-  }
+  claim is_fair_travel(old self, self)
+  claim @sunlines == old @sunlines
 
   @is_reviewing = false
 }

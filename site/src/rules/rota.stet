@@ -1,7 +1,7 @@
 // A tab's watches: at most one of each kind, and which of them is in view.
 import json { Json }
 import ./book { Entry }
-import ./journey { extends }
+import ./course { Course, extends }
 import ./lie { Fault }
 import ./plan { Level }
 import ./puzzle { Puzzle }

@@ -1,5 +1,6 @@
 // A run of camps is a journey or a watch. Most of the page shows either in the same way.
-import ./journey { Journey, Phase }
+import ./course { Course, Phase }
+import ./journey { Journey }
 import ./plan { Plan }
 import ./verdict { Verdict }
 import ./watch { Watch }

@@ -1,6 +1,6 @@
 // A watch is a run of camps with one kind of lie, which finds how small a one the player can see.
 import json { Json }
-import ./journey { Phase, extends }
+import ./course { Course, extends, is_fair_judging, is_fair_travel }
 import ./lie { Fault }
 import ./plan { Level, Plan, hardest_level, lie_size }
 import ./puzzle { Puzzle }
@@ -44,67 +44,39 @@ fn Watch.escapes_of(self, size: Int) -> Size {
   @verdicts.count(verdict => verdict.lie.size() == size and not verdict.is_caught())
 }
 
-// This is true from the last verdict on, while its camp is still being reviewed.
-pub fn Watch.is_over(self) -> Bool {
-  // It ends at its third escape or its second catch on the subtlest level, and in no other way.
-  claim result
-    == (@verdicts.count(v => v.accused != v.liar) >= 3
-      or @verdicts.count(v => v.lie.amount.abs() == lie_size(@fault, 8) and v.accused == v.liar)
-        >= 2)
+pub Watch is Course {
+  fn verdicts(self) -> [Verdict] { @verdicts }
+  fn is_reviewing(self) -> Bool { @is_reviewing }
 
-  @escapes() >= escapes_to_end or @subtlest_catches() >= subtlest_catches_to_end
-}
+  fn is_over(self) -> Bool {
+    // It ends at its third escape or its second catch on the subtlest level, and in no other way.
+    claim result
+      == (@verdicts.count(v => v.accused != v.liar) >= 3
+        or @verdicts.count(v => v.lie.amount.abs() == lie_size(@fault, 8) and v.accused == v.liar)
+          >= 2)
 
-pub fn Watch.phase(self) -> Phase {
-  if @is_reviewing { :reviewing } else if @is_over() { :finished } else { :hunting }
-}
-
-// The camp that's in view, counting from 0.
-pub fn Watch.stop(self) -> Size {
-  if @phase() == :hunting { @verdicts.size } else { @verdicts.size - 1 }
-}
-
-// The verdict on the camp that's in view, once there is one.
-pub fn Watch.verdict(self) -> Verdict? { @verdicts.get(@stop()) }
-
-pub fn Watch.plan(self) -> Plan {
-  // Its lie is of the watch's kind, and as subtle as the start and the earlier verdicts make it.
-  claim result.lie.fault == @fault and result.seed == @seed and result.stop == @stop()
-  claim result.lie.amount.abs() == lie_size(@fault, level_earned(@start, @verdicts[..@stop()]))
-
-  @plan_at(@stop())
-}
-
-pub fn Watch.next_plan(self) -> Plan? {
-  if @is_reviewing and not @is_over() { @plan_at(@verdicts.size) } else { none }
-}
-
-fn Watch.plan_at(self, stop: Size) -> Plan {
-  Plan.of_kind(@fault, @seed, stop, level_after(@verdicts[..stop], start: @start))
-}
-
-// With nobody accused, the player has given up.
-pub fn Watch.judge(edit self, puzzle: Puzzle, accused: Size?) {
-  // Nobody gets a second guess, and only the camp that's in view can be judged.
-  spec is_due = old @phase() == :hunting and puzzle.plan == old @plan()
-  claim if not is_due { identical(self, old self) }
-  claim @stop() == old @stop() and @plan() == old @plan()
-
-  // The verdict has that camp's own lie and liar, and whoever the player accused.
-  claim if is_due {
-    @phase() == :reviewing
-      and @verdicts.size == old @verdicts.size + 1
-      and @verdict() is some(verdict)
-      and @plan().scene() is some(scene)
-      and verdict.lie == scene.lie
-      and verdict.liar == scene.liar
-      and verdict.kind == scene.camp.figures[scene.liar].kind
-      and verdict.accused == accused
+    @escapes() >= escapes_to_end or @subtlest_catches() >= subtlest_catches_to_end
   }
 
-  if @phase() == :hunting and puzzle.plan == @plan() { @record(Verdict(puzzle.scene, accused)) }
+  fn plan_at(self, stop: Size) -> Plan {
+    Plan.of_kind(@fault, @seed, stop, level_after(@verdicts[..stop], start: @start))
+  }
 }
 
+pub proof fn camps_follow_the_verdicts(watch: Watch) {
+  // Its lie is of the watch's kind, and as subtle as the start and the earlier verdicts make it.
+  spec (plan, earlier) = (watch.plan(), watch.verdicts[..watch.stop()])
+  claim plan.lie.fault == watch.fault and plan.seed == watch.seed and plan.stop == watch.stop()
+  claim plan.lie.amount.abs() == lie_size(watch.fault, level_earned(watch.start, earlier))
+}
+
+pub fn Watch.judge(edit self, puzzle: Puzzle, accused: Size?) {
+  claim is_fair_judging(old self, self, puzzle, accused)
+
+  if @awaits_verdict_on(puzzle) { @record(Verdict(puzzle.scene, accused)) }
+}
+
+// course.stet says why this is here, and isn't shared.
 fn Watch.record(edit self, verdict: Verdict) {
   require @phase() == :hunting
   claim @verdicts == old @verdicts + [verdict]
@@ -114,17 +86,7 @@ fn Watch.record(edit self, verdict: Verdict) {
 }
 
 pub fn Watch.travel_on(edit self) {
-  // A camp can't be skipped.
-  claim @verdicts == old @verdicts
-  claim if old @phase() != :reviewing { identical(self, old self) }
-
-  // It leads to the camp that was foretold, or once the watch is over to its result.
-  claim if old @phase() == :reviewing {
-    match old @next_plan() {
-      some(next) => @phase() == :hunting and @stop() == old @stop() + 1 and @plan() == next
-      none => @phase() == :finished and @is_over()
-    }
-  }
+  claim is_fair_travel(old self, self)
 
   @is_reviewing = false
 }

@@ -6,6 +6,7 @@ import ../rules/plan { lie_size }
 import ../state/session
 import ../state/shelf
 import ./words
+import ../rules/course { Course }
 
 pub view WatchBook() {
   var is_open = false

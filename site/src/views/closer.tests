@@ -12,6 +12,7 @@ import ../playing {
 }
 import ../rules/construction { Construction }
 import ../watching { choose, give_verdict, open_book, watch_in }
+import ../rules/course { Course }
 
 with test_tabs
 

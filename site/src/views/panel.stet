@@ -8,6 +8,7 @@ import ../state/replay
 import ../state/session
 import ../state/studio
 import ./words
+import ../rules/course { Course }
 
 pub view Panel() {
   <section class="panel">

@@ -3,6 +3,7 @@ import ../playing { fresh_journey, resume, resume_late }
 import ../rules/lie { Fault }
 import ../rules/watch { played }
 import ../watching { resume_watch }
+import ../rules/course { Course }
 
 with test_tabs
 

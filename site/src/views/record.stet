@@ -5,6 +5,7 @@ import ../rules/plan { lie_size }
 import ../rules/verdict { largest_escaped, smallest_caught }
 import ../state/session
 import ./words
+import ../rules/course { Course }
 
 pub view Record() {
   live verdicts = session.journey.verdicts
