@@ -73,6 +73,11 @@ class Browser:
         self.process.wait(PATIENCE)
 
 
+def button(label):
+    """A script that gives the button with this label, if there is one."""
+    return f"[...document.querySelectorAll('button')].find(it => it.innerText == {json.dumps(label)})"
+
+
 class Tab:
     def __init__(self, browser, address, first_script=""):
         self.browser = browser
@@ -105,8 +110,10 @@ class Tab:
 
     def click(self, label):
         self.wait_for(label)
-        buttons = "[...document.querySelectorAll('button')]"
-        self.run(f"{buttons}.find(it => it.innerText == {json.dumps(label)}).click()")
+        self.run(f"{button(label)}.click()")
+
+    def resize(self, width, height):
+        self.call("Emulation.setDeviceMetricsOverride", width=width, height=height, deviceScaleFactor=1, mobile=False)
 
     def close(self):
         self.browser.call("Target.closeTarget", targetId=self.target)

@@ -3,10 +3,10 @@
 
 Stet's page tests have no real workers, and can't make the browser lose what a canvas holds.
 """
-import json
 import time
 
 from driver import Site, Tab, run_checks
+from playing import give_up, journey, resume, verdict
 
 
 def recovers_without(browser, address, name):
@@ -43,8 +43,7 @@ def replay_recovers(browser, address):
     print("Losing one of the replay's workers", flush=True)
     tab = Tab(browser, address, LOSE_A_REPLAY_JOB)
     tab.wait_until("window.wasLost")
-    tab.click("I can't find it")
-    tab.click("The truth")
+    give_up(tab, then="The truth")
     tab.wait_until(IS_MENDED)
     assert "went wrong" not in tab.text(), tab.text()
     tab.close()
@@ -82,8 +81,7 @@ def camp_is_redrawn(browser, address):
 def review_is_redrawn(browser, address):
     print("Losing the canvas while it shows the truth, with the next camp painted", flush=True)
     tab = Tab(browser, address, WATCH_THE_CANVAS)
-    tab.click("I can't find it")
-    tab.click("The truth")
+    give_up(tab, then="The truth")
     tab.wait_until(IS_MENDED)
     time.sleep(3)  # The next camp is painted meanwhile.
     survives_a_graphics_crash(tab)
@@ -94,9 +92,7 @@ def review_is_redrawn(browser, address):
 
 def vista_is_redrawn(browser, address):
     print("Losing the canvas over the logbook", flush=True)
-    verdict = {"lie": {"fault": "length", "amount": 60}, "kind": "ox", "liar": 0}
-    finished = json.dumps({"seed": 1, "verdicts": [verdict] * 12})
-    tab = Tab(browser, address, WATCH_THE_CANVAS + f"sessionStorage.journey = `{finished}`")
+    tab = resume(browser, address, journey([verdict()] * 12), WATCH_THE_CANVAS)
     tab.wait_for("Set out again")
     survives_a_graphics_crash(tab)
 

@@ -1,10 +1,10 @@
 #!/usr/bin/env python3
 """Plays the built site in Chromium with forced colors, and reads its marks and charts."""
-import json
 from collections import Counter
 
-from driver import Tab, run_checks
-from screen import HELPERS, box_of, marker, pixels, press, resize, resume, settle
+from driver import run_checks
+from playing import after_catches, give_up, journey, marker, press, resume, settle, verdict, watch_on_length
+from screen import box_of, pixels
 
 SCHEMES = ["dark", "light"]
 
@@ -58,7 +58,7 @@ def marks_differ(tab, *camps):
 
 def a_journey_can_be_followed(browser, address):
     for scheme in SCHEMES:
-        tab = resume(browser, address, 0)
+        tab = resume(browser, address, after_catches(0))
         force_colors(tab, scheme)
         press(tab, "1 a n 2")
         assert all(marks_differ(tab, 1, camp) for camp in range(3, 13)), "A catch looks like a camp to come"
@@ -74,15 +74,9 @@ def a_journey_can_be_followed(browser, address):
 
 def finish_watch(browser, address, place, caught, escaped):
     """Opens a watch on length that has had these sizes, gives up, and waits for its place in the book."""
-    verdicts = [{"lie": {"fault": "length", "amount": size}, "kind": "ox", "liar": 0} for size in caught + escaped]
-    for verdict in verdicts[:len(caught)]:
-        verdict["accused"] = 0
-    watch = {"fault": "length", "seed": place, "start": 0, "verdicts": verdicts}
-    rota = json.dumps({"watches": [["length", watch]], "chosen": "length"})
-    tab = Tab(browser, address, HELPERS + f"sessionStorage.watches = `{rota}`")
-    resize(tab, 1440, 900)
-    tab.click("I can't find it")
-    tab.click("Watch book")
+    verdicts = [verdict(size, accused=0) for size in caught] + [verdict(size) for size in escaped]
+    tab = resume(browser, address, watch_on_length(place, verdicts))
+    give_up(tab, then="Watch book")
     tab.wait_until(f"document.querySelectorAll('.bar').length == {place}")
     return tab
 
@@ -123,13 +117,7 @@ def every_mark_shows(browser, address):
     """On two of the scales, a catch and an escape lie in the same place, each way up."""
     lies = [("length", 60, 0), ("length", 60, 1), ("direction", 34, 1), ("direction", 34, 0)]
     lies += [("outline", 70, 0), ("outline", 30, 1)]
-    verdicts = [
-        {"lie": {"fault": fault, "amount": size}, "kind": "ox", "liar": 0, "accused": accused}
-        for fault, size, accused in lies
-    ]
-    journey = json.dumps({"seed": 1, "verdicts": verdicts})
-    tab = Tab(browser, address, HELPERS + f"sessionStorage.journey = `{journey}`")
-    resize(tab, 1440, 900)
+    tab = resume(browser, address, journey([verdict(size, fault, accused) for fault, size, accused in lies]))
     settle(tab)
     expect_every_mark_to_show(tab, ".game")
     finish_watch(browser, address, 1, [], [60, 60])
@@ -147,7 +135,7 @@ def expect_its_own_colors(tab, box):
 
 def the_picture_keeps_its_colors(browser, address):
     """The panel's words name its colors. Number 2 has a false outline, whose green has a legend."""
-    tab = resume(browser, address, 10)
+    tab = resume(browser, address, after_catches(10))
     press(tab, "1")
     tab.run(f"document.querySelector('{marker(3)}').focus()")
     boxes = [box_of(tab, marker(number)) for number in [1, 2, 3, 4]]

@@ -6,23 +6,24 @@ Stet's page tests can read a canvas, but not what the style sheets make of every
 import math
 import sys
 
-from driver import run_checks
-from screen import box_of, contrast, pixels, resume
+from driver import button, run_checks
+from playing import after_catches, give_up, journey, resume, verdict
+from screen import box_of, contrast, luminance, pixels, text_box
 
 
-def point_at(tab, button):
-    box = tab.run(f"textBox({button})")
+def point_at(tab, element):
+    box = text_box(tab, element)
     tab.call("Input.dispatchMouseEvent", type="mouseMoved", x=box["x"] + 2, y=box["y"] + 2)
-    tab.wait_until(f"{button}.matches(':hover')")
+    tab.wait_until(f"{element}.matches(':hover')")
 
 
 def gold_buttons_can_be_read(browser, address):
-    tab = resume(browser, address, 0)
+    tab = resume(browser, address, after_catches(0))
     tab.click("1")
     for label in ["Accuse the house wagon", "Travel on"]:
         tab.wait_for(label)
-        point_at(tab, f"named('{label}')")
-        if (ratio := contrast(tab, f"named('{label}')")) < 4.5:
+        point_at(tab, button(label))
+        if (ratio := contrast(tab, button(label))) < 4.5:
             sys.exit(f"Under the pointer, {label} has a contrast of {ratio:.1f}")
         tab.click(label)
 
@@ -43,13 +44,13 @@ def faint_buttons(tab, selector, states=STATES):
     root = tab.call("DOM.getDocument")["root"]["nodeId"]
     faint, tried = [], 0
     for i, node in enumerate(tab.call("DOM.querySelectorAll", nodeId=root, selector=selector)["nodeIds"]):
-        button = f"document.querySelectorAll('{selector}')[{i}]"
-        if not (label := tab.run(f"{button}.innerText")):
+        element = f"document.querySelectorAll('{selector}')[{i}]"
+        if not (label := tab.run(f"{element}.innerText")):
             continue
         for state, classes in states.items():
             tab.call("CSS.forcePseudoState", nodeId=node, forcedPseudoClasses=classes)
             tried += 1
-            if (ratio := contrast(tab, button)) < 4.5:
+            if (ratio := contrast(tab, element)) < 4.5:
                 faint.append(f"{label}, {state}: {ratio:.1f}")
         tab.call("CSS.forcePseudoState", nodeId=node, forcedPseudoClasses=[])
     assert tried, f"There's no {selector}"
@@ -57,29 +58,28 @@ def faint_buttons(tab, selector, states=STATES):
 
 
 def every_button_can_be_read(browser, address):
-    tab = resume(browser, address, 0)
+    tab = resume(browser, address, after_catches(0))
     tab.click("1")
     faint = faint_buttons(tab, "button")
     tab.click("How to play")
     tab.wait_for("Back to the camp")
     faint += faint_buttons(tab, "dialog button")
     tab.click("Back to the camp")
-    tab.click("I can't find it")
-    tab.click("The truth")
+    give_up(tab, then="The truth")
     faint += faint_buttons(tab, "aside button")
-    faint += faint_buttons(resume(browser, address, 12), "main button")
+    faint += faint_buttons(resume(browser, address, after_catches(12)), "main button")
 
     # A figure's number lies over the ground, which has other colors in the next three camps.
     for catches in [1, 2, 3]:
-        faint += faint_buttons(resume(browser, address, catches), ".marker", {"at rest": []})
+        faint += faint_buttons(resume(browser, address, after_catches(catches)), ".marker", {"at rest": []})
     if faint:
         sys.exit("These have a contrast under 4.5:\n" + "\n".join(faint))
 
 
 def watch_buttons_can_be_read(browser, address):
-    tab = resume(browser, address, 0)
+    tab = resume(browser, address, after_catches(0))
     tab.click("Keep watch")
-    tab.wait_until("named('Keep watch on length')?.disabled == false")
+    tab.wait_until(button("Keep watch on length") + "?.disabled == false")
     faint = faint_buttons(tab, "dialog button")
     tab.click("Forget my watches")
     tab.wait_for("Keep them")
@@ -87,8 +87,7 @@ def watch_buttons_can_be_read(browser, address):
     tab.click("Keep them")
     tab.click("Keep watch on length")
     for label in ["Travel on", "Travel on", "See the result"]:
-        tab.click("I can't find it")
-        tab.click(label)
+        give_up(tab, then=label)
     tab.wait_for("Keep another watch")
     faint += faint_buttons(tab, ":is(header, aside) button")
     if faint:
@@ -97,9 +96,8 @@ def watch_buttons_can_be_read(browser, address):
 
 def judged(browser, address, catches):
     """Gives up at a camp, and keeps the lie on show."""
-    tab = resume(browser, address, catches)
-    tab.click("I can't find it")
-    tab.click("The lie")
+    tab = resume(browser, address, after_catches(catches))
+    give_up(tab, then="The lie")
     return tab
 
 
@@ -128,10 +126,27 @@ def subtle_fill_can_be_seen(browser, address):
     assert green_pixels() == 0, green_pixels()
 
 
+def only_escapes_are_blue_in_the_logbook(browser, address):
+    escaped = ["2", "5", "11"]
+    verdicts = [verdict(accused=None if str(camp) in escaped else 0) for camp in range(1, 13)]
+    tab = resume(browser, address, journey(verdicts))
+    for first_camp in ["1", "2"]:
+        tab.click("Outcome")
+        tab.wait_until(f"document.querySelector('tbody tr > *').innerText == '{first_camp}'")
+        blue = []
+        for row in range(1, 13):
+            selector = f"tbody tr:nth-child({row})"
+            r, _, b = max(pixels(tab, box_of(tab, f"{selector} .outcome"), 2), key=luminance)
+            if b > r:
+                blue.append(tab.run(f"document.querySelector('{selector} > *').innerText"))
+        assert blue == escaped, blue
+
+
 run_checks([
     every_button_can_be_read,
     gold_buttons_can_be_read,
     watch_buttons_can_be_read,
     nothing_blue_touches_the_sun,
     subtle_fill_can_be_seen,
+    only_escapes_are_blue_in_the_logbook,
 ])

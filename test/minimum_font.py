@@ -3,7 +3,8 @@
 import math
 
 from driver import run_checks
-from screen import box_of, marker, press, resize, resume
+from playing import after_catches, marker, press, resume
+from screen import box_of, text_box
 
 DISC_UNITS = 30.72  # A disc's usual width, in the picture's units.
 
@@ -14,7 +15,7 @@ def holds(outer, inner):
 
 def expect_a_usual_number(tab, number):
     selector = f"{marker(number)} span"
-    disc, digit = box_of(tab, selector), tab.run(f"textBox(document.querySelector('{selector}'))")
+    disc, digit = box_of(tab, selector), text_box(tab, f"document.querySelector('{selector}')")
     usual = DISC_UNITS * box_of(tab, "canvas")["width"] / 1600
     size = f"Number {number}'s disc is {disc['width']:.1f} by {disc['height']:.1f}, and not {usual:.1f} each way"
     assert abs(disc["width"] - usual) < 0.5 and abs(disc["height"] - usual) < 0.5, size
@@ -25,8 +26,8 @@ def expect_a_usual_number(tab, number):
 
 
 def a_close_up_shows_its_number(browser, address):
-    tab = resume(browser, address, 0)
-    resize(tab, 390, 700)
+    tab = resume(browser, address, after_catches(0))
+    tab.resize(390, 700)
     press(tab, "5 z")
     expect_a_usual_number(tab, 5)
     assert holds(box_of(tab, ".zoomable-frame"), box_of(tab, f"{marker(5)} span"))
@@ -34,9 +35,9 @@ def a_close_up_shows_its_number(browser, address):
 
 def every_close_up_fits(browser, address):
     """The minimum also enlarges the words around the picture, which mustn't push it out of the window."""
-    tab = resume(browser, address, 10)
+    tab = resume(browser, address, after_catches(10))
     for width, height in [(320, 240), (640, 280), (1440, 900)]:
-        resize(tab, width, height)
+        tab.resize(width, height)
         window = dict(left=0, top=0, right=width, bottom=height)
         for number in range(1, 10):
             expect_a_usual_number(tab, number)

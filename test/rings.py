@@ -4,12 +4,13 @@ import json
 import math
 
 from driver import run_checks
-from screen import box_of, luminance, marker, press, resize, resume, settle
+from playing import after_catches, marker, press, resume, settle
+from screen import DECODE, box_of, luminance
 
 FINE = 4  # A screenshot has this many dots to a pixel, each way.
 
 # Of the dots that differ, counts those in the figure's bounds, and lists those of its middle row.
-COMPARE = """async (shots, width, [left, top, right, bottom]) => {
+COMPARE = """async (decode, shots, width, [left, top, right, bottom]) => {
   const [ringed, bare] = await Promise.all(shots.map(decode));
   const found = { covered: 0, sides: [[], []] };
   const middle = Math.floor((top + bottom) / 2) + 0.5;
@@ -37,7 +38,7 @@ def expect_a_clear_ring(tab, number, least_contrast=3):
     for opacity in ["0", ""]:
         tab.run(f"document.querySelector('{marker(number)}').style.opacity = '{opacity}'")
         shots.insert(0, tab.call("Page.captureScreenshot", clip=clip)["data"])
-    found = tab.run(f"({COMPARE})(...{json.dumps([shots, clip['width'] * FINE, [it * FINE for it in figure]])})")
+    found = tab.run(f"({COMPARE})({DECODE}, ...{json.dumps([shots, clip['width'] * FINE, [it * FINE for it in figure]])})")
 
     ring = f"At a zoom of {zoom(tab)} in a window {tab.run('innerWidth')} wide, number {number}'s ring"
     assert found["covered"] == 0, f"{ring} covers {found['covered'] / FINE**2} pixels of its figure's bounds"
@@ -49,8 +50,8 @@ def expect_a_clear_ring(tab, number, least_contrast=3):
 
 def close_ups_are_clear(browser, address):
     for width in [390, 320, 1440]:
-        tab = resume(browser, address, 0)
-        resize(tab, width, 800)
+        tab = resume(browser, address, after_catches(0))
+        tab.resize(width, 800)
         press(tab, "5 z")
         expect_a_clear_ring(tab, 5)
         press(tab, "1 a n 2 z")
@@ -61,9 +62,9 @@ def close_ups_are_clear(browser, address):
 
 def every_figures_ring_is_clear(browser, address):
     """This camp has each kind of figure."""
-    tab = resume(browser, address, 10)
+    tab = resume(browser, address, after_catches(10))
     for width in [320, 701, 1440]:
-        resize(tab, width, 900)
+        tab.resize(width, 900)
         for number in range(1, 10):
             for keys in [f"{number} z", "z"]:
                 press(tab, keys)
@@ -71,9 +72,9 @@ def every_figures_ring_is_clear(browser, address):
 
 
 def hover_and_focus_are_clear(browser, address):
-    tab = resume(browser, address, 0)
+    tab = resume(browser, address, after_catches(0))
     for width in [320, 1440]:
-        resize(tab, width, 900)
+        tab.resize(width, 900)
         for keys in ["5 z", "z"]:
             press(tab, keys)
             box = box_of(tab, marker(4))

@@ -3,22 +3,15 @@
 
 Stet's page tests take one step at a time, and can't refuse a page its database.
 """
-import json
-
-from driver import Tab, run_checks
+from driver import button, run_checks
+from playing import give_up, resume, verdict, watch_on_length
 
 
 def at_last_camp(browser, address, seed, script=""):
     """Opens a watch on length that has had two escapes."""
-    escape = {"lie": {"fault": "length", "amount": 60}, "kind": "ox", "liar": 0}
-    watch = {"fault": "length", "seed": seed, "start": 0, "verdicts": [escape] * 2}
-    rota = json.dumps({"watches": [["length", watch]], "chosen": "length"})
-    tab = Tab(browser, address, f"sessionStorage.watches ??= `{rota}`;" + script)
+    tab = resume(browser, address, watch_on_length(seed, [verdict()] * 2), script)
     tab.wait_for("I can't find it")
     return tab
-
-
-GIVE_UP = """[...document.querySelectorAll("button")].find(it => it.innerText == "I can't find it").click()"""
 
 
 def expect_watches(tab, count):
@@ -31,8 +24,9 @@ def expect_watches(tab, count):
 def tabs_finish_at_once(browser, address):
     print("Finishing three watches at the same moment", flush=True)
     tabs = [at_last_camp(browser, address, seed) for seed in [1, 2, 3]]
+    give_up_button = button("I can't find it")
     for tab in tabs:
-        tab.run(f"(window.signal = new BroadcastChannel('now')).onmessage = () => {GIVE_UP}; 0")
+        tab.run(f"(window.signal = new BroadcastChannel('now')).onmessage = () => {give_up_button}.click(); 0")
     tabs[0].run("new BroadcastChannel('now').postMessage('')")
     for tab in tabs:
         expect_watches(tab, 3)
@@ -55,7 +49,7 @@ addEventListener("beforeunload", event => event.stopImmediatePropagation());
 def reload_during_the_save(browser, address):
     print("Reloading while a watch is being saved", flush=True)
     tab = at_last_camp(browser, address, 1, LOSE_THE_WRITE)
-    tab.run(GIVE_UP)
+    tab.click("I can't find it")
     tab.wait_until("performance.getEntriesByType('navigation')[0].type == 'reload'")
     tab.wait_for("See the result")
     expect_watches(tab, 1)
@@ -73,8 +67,7 @@ def plays_without_a_database(browser, address):
         print(f"Keeping watch while the database {way}", flush=True)
         tab = at_last_camp(browser, address, seed, script)
         tab.wait_for("The watch book can't be read")
-        tab.click("I can't find it")
-        tab.click("See the result")
+        give_up(tab, then="See the result")
         tab.wait_for("No result")
         tab.click("Keep another watch")
         tab.wait_for("Escapes: 0 of 3")
