@@ -22,16 +22,12 @@ pub fn Boxes.new(scene: Scene) -> Boxes {
   // In a review, neither of the liar's shadows is left out.
   claim result.reviewed.holds(result.hunted[scene.liar])
   claim result.reviewed.holds(
-    box_of(
-      scene.camp.terrain,
-      scene.camp.figures[scene.liar],
-      scene.camp.honest_casters()[scene.liar],
-    )
+    box_of(scene.camp.terrain, scene.camp.figures[scene.liar], scene.true_caster())
   )
 
   (camp, liar, casters) = (scene.camp, scene.liar, scene.casters())
   hunted = List.filled_by(casters.size, i => box_of(camp.terrain, camp.figures[i], casters[i]))
-  truth = box_of(camp.terrain, camp.figures[liar], camp.honest_casters()[liar])
+  truth = box_of(camp.terrain, camp.figures[liar], scene.true_caster())
   Boxes { reviewed: hunted[liar].joined(truth), hunted }
 }
 

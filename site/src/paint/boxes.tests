@@ -43,7 +43,7 @@ test "a box holds all that's painted of a figure and its shadow, and little else
     expect_to_fit(box, painted_box(camp, camp.figures[i], [casters[i]]))
   }
 
-  both = [casters[scene.liar], camp.honest_casters()[scene.liar]]
+  both = [scene.false_caster(), scene.true_caster()]
   expect_to_fit(boxes.reviewed, painted_box(camp, camp.figures[scene.liar], both))
 }
 

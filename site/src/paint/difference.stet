@@ -17,7 +17,7 @@ export fn changed_ground(camp: Camp, liar: Size, told: Caster) -> List<Tile> {
   honest = camp.honest_casters()
   var shown = copy honest
   shown[liar] = told
-  region = whole_canvas.within(told.extent(camp.terrain).joined(honest[liar].extent(camp.terrain)))
+  region = whole_canvas.within(told.extent_with(honest[liar], camp.terrain))
   (lie, truth) = (Shade(camp.terrain, shown, region), Shade(camp.terrain, honest, region))
   bodies = camp.figures.map(figure => Body(figure))
   var rows = List<Tile>()

@@ -39,14 +39,14 @@ test "the marks are just the ground that a served outline changed, and are plain
   level = each(0, hardest_level)
   lie = Lie { fault: :outline, amount: each(-1, 1) * lie_size(:outline, level) }
   scene = Plan { ..Plan(each(0..4), 0, level), lie }.scene() else panic("no scene was found")
-  expect checked_marks(scene.camp, scene.liar, scene.casters()[scene.liar]) >= 900
+  expect checked_marks(scene.camp, scene.liar, scene.false_caster()) >= 900
 }
 
 test "an outline that only just passes has enough marked to see" {
   set_time_limit(180s)
   (seed, stop) = each((5026, 7), (1557, 7), (4344, 11), (5180, 11))
   scene = Plan(seed, stop, min(stop, hardest_level)).scene() else panic("no scene was found")
-  expect checked_marks(scene.camp, scene.liar, scene.casters()[scene.liar]) >= 900
+  expect checked_marks(scene.camp, scene.liar, scene.false_caster()) >= 900
 }
 
 // The ox stands in the way of the liar's shadow, and so do its number and its own shadow.

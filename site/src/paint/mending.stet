@@ -21,14 +21,10 @@ pub fn casters_at(scene: Scene, step: Step) -> List<Caster> {
   // The false one starts as it was hunted, ends honest, and never strays from between the two.
   claim if step == 0 { identical(result, scene.casters()) }
   claim if step == last_step { identical(result, scene.camp.honest_casters()) }
-  claim is_on_the_way(
-    result[scene.liar],
-    scene.casters()[scene.liar],
-    scene.camp.honest_casters()[scene.liar],
-  )
+  claim is_on_the_way(result[scene.liar], scene.false_caster(), scene.true_caster())
 
   var casters = scene.casters()
-  truth = scene.camp.honest_casters()[scene.liar]
+  truth = scene.true_caster()
   edit told = casters[scene.liar]
   told.sun.bearing = partway(told.sun.bearing, truth.sun.bearing, step)
   told.sun.reach = partway(told.sun.reach, truth.sun.reach, step)
@@ -58,7 +54,7 @@ pub fn swept_tile(scene: Scene) -> Tile {
 
 // Points along the edge of the shadow that the liar should have cast.
 pub fn true_outline(scene: Scene) -> List<Vec2> {
-  truth = scene.camp.honest_casters()[scene.liar]
+  truth = scene.true_caster()
   region = whole_canvas.within(truth.extent(scene.camp.terrain))
   shade = Shade(scene.camp.terrain, [truth], region)
   var points = List<Vec2>()

@@ -32,9 +32,7 @@ fn changed_pixels(scene: Scene, land: Land) -> Int {
   changed
 }
 
-fn measured(scene: Scene) -> Int {
-  visible_change(scene.camp, scene.liar, scene.casters()[scene.liar])
-}
+fn measured(scene: Scene) -> Int { visible_change(scene.camp, scene.liar, scene.false_caster()) }
 
 fn subtlest_scene(seed: Int, stop: Size, level: Level = hardest_level) -> Scene {
   Plan(seed, stop, level).scene() else panic("no scene was found")
@@ -85,8 +83,8 @@ test "a plan whose search meets a mere sliver of a lie serves one that can be se
 
 // The area in square units where the painter's mask differs, whether or not it can be seen.
 fn changed_area(scene: Scene) -> F32 {
-  (terrain, told) = (scene.camp.terrain, scene.casters()[scene.liar])
-  honest = scene.camp.honest_casters()[scene.liar]
+  (terrain, told) = (scene.camp.terrain, scene.false_caster())
+  honest = scene.true_caster()
   tile = whole_canvas.within(told.extent(terrain).joined(honest.extent(terrain)))
   masks = [[told], [honest]].map(casters => Shade(terrain, casters, tile))
   both = Shade(terrain, [told, honest], tile)

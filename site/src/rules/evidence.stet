@@ -7,6 +7,7 @@ import ../world/camera
 import ../world/profile { Profile, ground_at }
 import ../world/shadow { Caster, Shadow }
 import ../world/silhouette { Body }
+import ../world/sun { Sun }
 import ../world/terrain { Spot }
 import ./camp { Camp }
 import ./construction { Construction }
@@ -19,15 +20,15 @@ const least_plain_shade: F32 = 0.45
 const most_tip_gap: F32 = 10
 
 // The area of the picture, in square units, that looks different when one figure casts `told` in
-// place of its honest shadow. Ground doesn't count if it's outside the picture, behind a hill, a
-// figure or a label, dimly lit, or in another shadow. Every unit is tried, since a coarser grid
-// overcounts the slivers that a subtle outline makes.
+// place of its honest shadow. Ground counts if it's in the picture, can show a shadow, and isn't in
+// another. Every unit is tried, since a coarser grid overcounts the slivers that a subtle outline
+// makes.
 pub fn visible_change(camp: Camp, liar: Size, told: Caster) -> Int {
   honest = camp.honest_casters()
   shadows = honest.map(caster => Shadow(caster))
   bodies = camp.figures.map(figure => Body(figure))
   false_shadow = Shadow(told)
-  region = told.extent(camp.terrain).joined(honest[liar].extent(camp.terrain))
+  region = told.extent_with(honest[liar], camp.terrain)
   (left, right) = cells(region.low.x, region.high.x, camera.width)
   (top, bottom) = cells(region.low.y, region.high.y, camera.height)
   var area = 0
@@ -37,9 +38,8 @@ pub fn visible_change(camp: Camp, liar: Size, told: Caster) -> Int {
       point = vec2(middle_of(column), middle_of(row))
       spot = profile.at(point.y) else continue
       if false_shadow.covers(spot.point) == shadows[liar].covers(spot.point) { continue }
-      if spot.sunlight(camp.sun.direction()) < least_sunlight { continue }
-      if is_shaded_by_another(shadows, liar, spot) or is_covered(bodies, point) { continue }
-      area += 1
+      if is_shaded_by_another(shadows, liar, spot) { continue }
+      if can_show_a_shadow(spot, point, camp.sun, bodies) { area += 1 }
     }
   }
 
@@ -47,8 +47,7 @@ pub fn visible_change(camp: Camp, liar: Size, told: Caster) -> Int {
 }
 
 // Whether a shadow is plain at some pixel close to where its line starts. Over a ridge, a mast's or
-// a horn's can thin to a hair long before that. Ground doesn't count if it's dimly lit, or behind a
-// hill, a figure or a label. It runs as Wasm.
+// a horn's can thin to a hair long before that. It runs as Wasm.
 export fn has_plain_tip(camp: Camp, caster: Caster) -> Bool {
   tip = Construction(camp, caster).tip
   near = whole_canvas.within(Bounds.around([tip]).grown(most_tip_gap))
@@ -59,12 +58,18 @@ export fn has_plain_tip(camp: Camp, caster: Caster) -> Bool {
       point = point_of(x, y)
       if (point - tip).length() > most_tip_gap or shade.at(x, y) < least_plain_shade { continue }
       spot = ground_at(camp.terrain, point) else continue
-      if spot.sunlight(camp.sun.direction()) < least_sunlight { continue }
-      if not is_covered(bodies, point) { return true }
+      if can_show_a_shadow(spot, point, camp.sun, bodies) { return true }
     }
   }
 
   false
+}
+
+// Whether the ground at a point of the picture is well lit, and behind no figure or label. The spot
+// comes from a Profile, which leaves out any that's behind a hill.
+fn can_show_a_shadow(spot: Spot, point: Vec2, sun: Sun, bodies: [Body]) -> Bool {
+  spot.sunlight(sun.direction()) >= least_sunlight
+    and not bodies.any(body => body.label().has(point) or body.surface(point) is not none)
 }
 
 fn is_shaded_by_another(shadows: [Shadow], liar: Size, spot: Spot) -> Bool {
@@ -73,10 +78,6 @@ fn is_shaded_by_another(shadows: [Shadow], liar: Size, spot: Spot) -> Bool {
   }
 
   false
-}
-
-fn is_covered(bodies: [Body], point: Vec2) -> Bool {
-  bodies.any(body => body.label().has(point) or body.surface(point) is not none)
 }
 
 // The range of square units between two coordinates, leaving out any beyond the picture's edges.

@@ -40,7 +40,7 @@ fn is_behind_a_hill(terrain: Terrain, caster: Caster, point: Vec3) -> Bool {
 }
 
 fn goes_through_a_hill(ground: [Vec3], scene: Scene) -> Bool {
-  told = scene.casters()[scene.liar]
+  told = scene.false_caster()
   shaded(ground, told).any(point => is_behind_a_hill(scene.camp.terrain, told, point))
 }
 
@@ -96,7 +96,7 @@ test "no shadow, true or false, runs on past the point where its line begins" {
   camp = served(each(0..40), 0, 0).camp
   ground = ground_in_view(camp.terrain)
   scenes = Fault.all.flat_map(fault => bold_scenes(camp, fault))
-  for caster in camp.honest_casters() + scenes.map(scene => scene.casters()[scene.liar]) {
+  for caster in camp.honest_casters() + scenes.map(scene => scene.false_caster()) {
     expect overrun(ground, camp.terrain, caster) < 1
   }
 }

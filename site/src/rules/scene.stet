@@ -17,7 +17,8 @@ const least_stray: F32 = 9
 
 pub const most_camps_tried = 300
 
-// Only this file can make a Scene, so none exists whose lie can't be seen.
+// Only this file can make a Scene, so none exists whose lie can't be seen. The claims repeat 400, 4
+// and 9 on purpose. If they used the constants above, a slip in one would weaken its claim too.
 pub type Scene { pub readonly camp: Camp, pub readonly liar: Size, pub readonly lie: Lie }
   claim @liar < @camp.figures.size
   claim visible_change(@camp, @liar, false_caster(@camp, @liar, @lie)) >= 400
@@ -94,6 +95,19 @@ pub fn Scene.casters(self) -> List<Caster> {
   var casters = @camp.honest_casters()
   casters[@liar] = false_caster(@camp, @liar, @lie)
   casters
+}
+
+// The liar has two shadows: the false one that it casts, and the true one that it should.
+pub fn Scene.false_caster(self) -> Caster {
+  claim identical(result, @casters()[@liar])
+
+  false_caster(@camp, @liar, @lie)
+}
+
+pub fn Scene.true_caster(self) -> Caster {
+  claim identical(result, @camp.honest_casters()[@liar])
+
+  Caster { figure: @camp.figures[@liar], sun: @camp.sun }
 }
 
 fn false_caster(camp: Camp, liar: Size, lie: Lie) -> Caster {

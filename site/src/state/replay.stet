@@ -46,7 +46,7 @@ task find_fill {
   @fill = []
   scene = studio.painting?.puzzle.scene else return
   if scene.lie.fault != :outline { return }
-  told = scene.casters()[scene.liar]
+  told = scene.false_caster()
   @fill =
     await until_done(() => await worker.run(() => changed_ground(scene.camp, scene.liar, told)))
 }

@@ -38,8 +38,8 @@ data Tally { all: Int = 0, filled: Int = 0 }
 
 // Tallies the pixels that the liar shades in this way, and that no edge of either shadow is near.
 fn tally(scene: Scene, filled: Set<(Int, Int)>, in_lie: Bool, in_truth: Bool) -> Tally {
-  (terrain, told) = (scene.camp.terrain, scene.casters()[scene.liar])
-  honest = scene.camp.honest_casters()[scene.liar]
+  (terrain, told) = (scene.camp.terrain, scene.false_caster())
+  honest = scene.true_caster()
   (lie, truth) = (Shadow(told), Shadow(honest))
   tile = whole_canvas.within(told.extent(terrain).joined(honest.extent(terrain)))
   expect filled.all(((x, y)) => tile.left <= x < tile.right and tile.top <= y < tile.bottom)

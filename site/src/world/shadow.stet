@@ -30,6 +30,11 @@ pub fn Caster.extent(self, terrain: Terrain) -> Bounds {
   Bounds.around(spots.map(spot => camera.project(spot.point))).grown(12)
 }
 
+// A part of the picture that holds both shadows, and so all that differs between them.
+pub fn Caster.extent_with(self, other: Caster, terrain: Terrain) -> Bounds {
+  @extent(terrain).joined(other.extent(terrain))
+}
+
 pub type Shadow { to_sun: Vec3, across: Vec3, up: Vec3, outline: Silhouette }
 
 pub fn Shadow.new(caster: Caster) -> Shadow {
