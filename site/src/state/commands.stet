@@ -5,6 +5,7 @@ import ./panning
 import ./replay
 import ./session
 import ./studio
+import ./zooming
 
 pub type Action = pick(Size) | look_closer | accuse | sunline | compare | travel_on
 
@@ -67,7 +68,7 @@ pub fn box_of_interest() -> Tile? {
 }
 
 pub fn look_closer() {
-  if box_of_interest() is some(box) { panning.toggle_close_up(box) }
+  if box_of_interest() is some(box) { zooming.toggle_close_up(box) }
 }
 
 fn accuse() {

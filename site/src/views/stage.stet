@@ -7,8 +7,10 @@ import ../rules/scene { Scene }
 import ../state/commands
 import ../state/panning
 import ../state/replay
+import ../state/scrolling
 import ../state/session
 import ../state/studio { Painting }
+import ../state/zooming
 import ../world/bounds { Bounds }
 import ../world/camera
 import ../world/figure { Figure }
@@ -22,14 +24,14 @@ pub view Stage() {
   task show_whole_picture {
     restart on session.current.phase(), studio.painting?.puzzle.plan
 
-    panning.show_all()
+    zooming.show_all()
     await next_draw()
-    Window.scroll_into_view("stage")
+    scrolling.scroll_to_stage()
   }
 
-  <div class="stage" id="stage">
+  <div class="stage" id={scrolling.stage_id}>
     if studio.painting is some(painting) {
-      <panning.Frame key={painting.puzzle.plan}><Camp painting={painting}/></panning.Frame>
+      <zooming.Frame key={painting.puzzle.plan}><Camp painting={painting}/></zooming.Frame>
       <button
         class="small closer"
         disabled={commands.box_of_interest() is none}
