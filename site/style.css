@@ -28,16 +28,40 @@
   --primary-foreground: var(--night);
 }
 
-/* The game is as wide as it can be while the whole picture fits the window's height. */
+/* The picture's size is worked out here. It fills its column, but is no wider than --widest-picture. */
 .game {
+  --picture-shape: 1.6;
+  --top-edge: 0.8rem;
+  --edge: 1.25rem;
+  --header-room: 2.35rem; /* One row of the header, with a little to spare. */
+  --header-gap: 0.8rem;
+  --panel-width: 17rem;
+  --panel-gap: 1.5rem;
+
+  /* The picture's buttons hang below it, in a margin that's a little deeper than they are. */
+  --buttons-gap: 0.5rem;
+  --buttons-height: 2rem;
+  --buttons-room: calc(var(--buttons-gap) + var(--buttons-height));
+  --below-picture: calc(var(--buttons-room) + 0.1rem);
+
+  /* The game is as wide as it can be while the header, the picture and its buttons all fit the
+     window's height, but doesn't shrink below 56rem for that. */
+  --above-and-below: calc(var(--top-edge) + var(--header-room) + var(--header-gap) + var(--below-picture) + var(--edge));
+  --beside: calc(2 * var(--edge) + var(--panel-gap) + var(--panel-width));
+  width: min(100%, max(56rem, (100dvh - var(--above-and-below)) * var(--picture-shape) + var(--beside)));
+
+  /* In a shorter window the page scrolls, and just the picture and its buttons have to fit. A page
+     scrolls by whole pixels, so they keep half of one to spare at each end. */
+  --spare: 0.5px;
+  --widest-picture: calc((100svh - var(--buttons-room) - 2 * var(--spare)) * var(--picture-shape));
+
   display: grid;
   grid-template-columns: minmax(0, 1fr);
   align-content: center;
-  gap: 0.8rem;
-  width: min(100%, max(56rem, (100dvh - 7.8rem) * 1.6 + 21rem));
+  gap: var(--header-gap);
   min-height: 100dvh;
   margin: auto;
-  padding: 0.8rem 1.25rem 1.25rem;
+  padding: var(--top-edge) var(--edge) var(--edge);
 }
 
 .game > header {
@@ -59,7 +83,13 @@ h1 em { color: var(--gold); }
   color: var(--muted-foreground);
 }
 
-main { display: grid; grid-template-columns: minmax(0, 1fr) 17rem; gap: 1.5rem; align-items: start; }
+main {
+  display: grid;
+  grid-template-columns: minmax(0, 1fr) var(--panel-width);
+  gap: var(--panel-gap);
+  align-items: start;
+}
+
 aside { display: grid; align-content: space-between; align-self: stretch; gap: 1.25rem; }
 .ending aside { align-content: start; }
 

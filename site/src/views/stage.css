@@ -1,15 +1,14 @@
-/* The picture and the buttons below it fit the window, and are scrolled into it together. A page
-   scrolls by whole pixels, so they keep half of one to spare at each end. */
+/* The picture and the buttons below it are scrolled into the window together. Their sizes come from
+   .game in site/style.css. */
 .stage {
   --closer-width: 7rem;
-  --buttons-room: 2.5rem;
   position: relative;
   container-type: inline-size;
-  width: min(100%, (100svh - var(--buttons-room) - 1px) * 1.6);
-  aspect-ratio: 16 / 10;
+  width: min(100%, var(--widest-picture));
+  aspect-ratio: var(--picture-shape);
   border-radius: var(--radius);
-  margin: 0 auto 2.6rem;
-  scroll-margin-block: 0.5px calc(var(--buttons-room) + 0.5px);
+  margin: 0 auto var(--below-picture);
+  scroll-margin-block: var(--spare) calc(var(--buttons-room) + var(--spare));
   background: linear-gradient(#241d4e, #8a5570 31%, #a96c62 34%, #4a2f4c);
   box-shadow: 0 1.5rem 5rem -1.5rem #e8905a40;
 }
@@ -17,14 +16,17 @@
 /* The buttons go below the picture, where they can't cover a shadow. */
 .closer {
   position: absolute;
-  inset: calc(100% + 0.5rem) 0 auto auto;
+  inset: calc(100% + var(--buttons-gap)) 0 auto auto;
   width: var(--closer-width);
-  min-height: 2rem;
+  min-height: var(--buttons-height);
   padding: 0;
   line-height: 1;
 }
 
-.stage :global(.zoomable-buttons) { inset: calc(100% + 0.5rem) calc(var(--closer-width) + 0.5rem) auto auto; }
+.stage :global(.zoomable-buttons) {
+  inset: calc(100% + var(--buttons-gap)) calc(var(--closer-width) + 0.5rem) auto auto;
+}
+
 .stage :global(.zoomable-frame) { border-radius: var(--radius); }
 
 /* --zoom glides with the picture, so that a ring keeps its thickness on the way. */
