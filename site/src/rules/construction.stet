@@ -7,10 +7,11 @@ import ../world/shadow { Caster }
 import ./camp { Camp }
 
 const edge_margin: F32 = 36
-const least_ring_radius: F32 = 8
+const least_circle_radius: F32 = 8
 
-// Between a ring and the sun. The ring's own thickness takes up 2 of these units.
-const ring_gap: F32 = 6
+// Between the sun and the circle at a line's end. The circle's own thickness takes up 2 of these
+// units.
+const circle_gap: F32 = 6
 
 // These are points of the picture.
 pub data Construction { foot: Vec2, peak: Vec2, tip: Vec2, sun: Vec2 }
@@ -24,20 +25,19 @@ pub fn Construction.new(camp: Camp, caster: Caster) -> Construction {
   }
 }
 
-// The mark at the end of a line.
-pub data Ring { center: Vec2, radius: F32 }
+pub data Circle { center: Vec2, radius: F32 }
 
-// A ring is as large as the sun, unless its line misses so narrowly that the two would touch. Then
-// it shrinks, and the line runs on past the sun until the smallest ring has room.
-pub fn Construction.ring(self) -> Ring {
+// A line ends in a circle as large as the sun, unless it misses so narrowly that the two would
+// touch. Then the circle shrinks, and the line runs on past the sun until the smallest has room.
+pub fn Construction.end_circle(self) -> Circle {
   var center = @end()
-  if @miss() <= camera.sun_radius { return Ring { center, radius: camera.sun_radius } }
-  while @room_at(center) < least_ring_radius { center += @heading() }
-  Ring { center, radius: min(camera.sun_radius, @room_at(center)) }
+  if @miss() <= camera.sun_radius { return Circle { center, radius: camera.sun_radius } }
+  while @room_at(center) < least_circle_radius { center += @heading() }
+  Circle { center, radius: min(camera.sun_radius, @room_at(center)) }
 }
 
 fn Construction.room_at(self, point: Vec2) -> F32 {
-  (point - @sun).length() - camera.sun_radius - ring_gap
+  (point - @sun).length() - camera.sun_radius - circle_gap
 }
 
 // Where the line has got to, once it has gone as far as the sun or come to the picture's edge.

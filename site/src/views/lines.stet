@@ -31,14 +31,14 @@ pub view Lines(scene: Scene, true_outline: [Vec2]) {
 }
 
 view Proof(line: Construction, is_false: Bool) {
-  live ring = line.ring()
+  live end_circle = line.end_circle()
 
   <g class="proof" class.false={is_false}>
     <Segment class="base" from={line.foot} to={line.tip}/>
     <Segment class="ray" pathLength="1" from={line.tip} to={line.peak}/>
-    <Segment class="onward" pathLength="1" from={line.peak} to={@ring.center}/>
+    <Segment class="onward" pathLength="1" from={line.peak} to={@end_circle.center}/>
     <circle class="tip" cx={line.tip.x} cy={line.tip.y} r="5"/>
-    <circle class="end" cx={@ring.center.x} cy={@ring.center.y} r={@ring.radius}/>
+    <circle class="end" cx={@end_circle.center.x} cy={@end_circle.center.y} r={@end_circle.radius}/>
   </g>
 }
 

@@ -55,15 +55,15 @@ test "among nine figures, the subtlest direction and length miss the sun, and an
   }
 }
 
-// The blue line and its ring are 4 units thick, so 2 of those lie on the sun's side.
-test "there's clear sky between the sun and the subtlest false line, and its ring too" {
+// The blue line and its circle are 4 units thick, so 2 of those lie on the sun's side.
+test "there's clear sky between the sun and the subtlest false line, and its circle too" {
   set_time_limit(120s)
   (stop, liar) = each((9, 1), (11, 7))
   (tab, sun) = (resume_late(stop), camera.sun_position(late_scene(stop).camp.sun))
   accuse(tab, liar)
   [x, y, radius] = ["cx", "cy", "r"].map(name => {
-    F32(tab.attribute(css(".false .end"), name)?.to_float() else panic("no such ring"))
-  }) else panic("a ring has three numbers")
+    F32(tab.attribute(css(".false .end"), name)?.to_float() else panic("no such circle"))
+  }) else panic("a circle has three numbers")
 
   (from, to) = (end_of(tab, ".false .onward", 1), end_of(tab, ".false .onward", 2))
   expect (to - from).normalize_or_zero().cross(sun - from).abs() - 2 > 24

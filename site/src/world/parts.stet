@@ -41,7 +41,7 @@ pub fn sheet(a: Vec3, b: Vec3, c: Vec3, material: Material) -> Part {
   Part { shape: :wedge, frame, material }
 }
 
-// A ring that faces sideways.
+// It faces sideways.
 pub fn hoop(center: Vec3, radius: F32, material: Material) -> Part {
   frame = Frame {
     origin: center,
