@@ -5,11 +5,11 @@ import test_tabs { BrowserTab, css, open_blank_tab, wait }
 import ./rules/lie { Amount, Fault, Lie }
 import ./rules/verdict { Verdict }
 import ./rules/plan { Plan }
-import ./rules/scene { Scene }
 
 // In this journey the first liar is number 1, a house wagon, whose shadow is turned by 34°. The
 // second is number 3, a sail wagon, whose shadow is too long.
 pub const fresh_journey = `{"seed": 1}`
+pub const first_plan = Plan(1, 0, 0)
 
 pub fn resume(saved: Str) -> BrowserTab { resume_in(open_blank_tab(), saved) }
 
@@ -52,8 +52,6 @@ pub fn travel_on(tab: BrowserTab) {
   wait(1s)
 }
 
-pub fn first_scene() -> Scene { Plan(1, 0, 0).scene() else panic("no scene was found") }
-
 // Where a point of the picture is on the screen, from the canvas's corner.
 pub fn on_canvas(tab: BrowserTab, point: Vec2) -> (F64, F64) {
   scale = tab.bounding_box(css("canvas")).width / 1600
@@ -89,4 +87,4 @@ pub fn resume_late(stop: Size) -> BrowserTab {
   resume_after(List.filled(stop, past(:direction, 34, 0)))
 }
 
-pub fn late_scene(stop: Size) -> Scene { Plan(1, stop, 8).scene() else panic("no scene was found") }
+pub fn late_plan(stop: Size) -> Plan { Plan(1, stop, 8) }

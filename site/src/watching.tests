@@ -3,6 +3,7 @@ import json
 import test_tabs { BrowserTab, css, open_blank_tab, wait }
 import ./playing { fresh_journey, resume_in, travel_on }
 import ./rules/book { Entry }
+import ./rules/finding { scene_of }
 import ./rules/lie { Fault }
 import ./rules/rota { Rota, keeping }
 import ./rules/watch { Watch }
@@ -40,7 +41,7 @@ pub fn give_verdict(tab: BrowserTab, move: Char) {
   if move == 'G' {
     tab.click("I can't find it")
   } else {
-    liar = watch_in(tab).plan().scene()?.liar else panic("no scene was found")
+    liar = scene_of(watch_in(tab).plan()).liar
     tab.press("{if move == 'C' { liar + 1 } else { (liar + 1) % 6 + 1 }}")
     tab.press("a")
   }

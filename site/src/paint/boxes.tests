@@ -1,5 +1,6 @@
 // Compares each box with the pixels that its figure and its shadow change in a painting.
 import ../rules/camp { Camp }
+import ../rules/finding { scene_of }
 import ../rules/plan { Plan, hardest_level }
 import ../rules/samples { figure_at, level_camp }
 import ./pixels { painted }
@@ -36,7 +37,7 @@ fn expect_to_fit(box: Tile, seen: Tile) {
 test "a box holds all that's painted of a figure and its shadow, and little else" {
   set_time_limit(180s)
   plan = Plan(1, each(0..3), each(0, hardest_level))
-  scene = plan.scene() else panic("no scene was found")
+  scene = scene_of(plan)
   (camp, casters, boxes) = (scene.camp, scene.casters(), Boxes(scene))
   expect boxes.hunted.size == camp.figures.size
   for i, box in boxes.hunted {

@@ -1,4 +1,5 @@
 // Compares the marked ground with two paintings, one of the lie and one of the truth.
+import ../rules/finding { each_barely_visible_plan, scene_of }
 import ../rules/lie { Lie }
 import ../rules/plan { Plan, hardest_level, lie_size }
 import ../rules/samples { figure_at, level_camp }
@@ -38,14 +39,13 @@ test "the marks are just the ground that a served outline changed, and are plain
   set_time_limit(180s)
   level = each(0, hardest_level)
   lie = Lie { fault: :outline, amount: each(-1, 1) * lie_size(:outline, level) }
-  scene = Plan { ..Plan(each(0..4), 0, level), lie }.scene() else panic("no scene was found")
+  scene = scene_of(Plan { ..Plan(each(0..4), 0, level), lie })
   expect checked_marks(scene.camp, scene.liar, scene.false_caster()) >= 900
 }
 
 test "an outline that only just passes has enough marked to see" {
   set_time_limit(180s)
-  (seed, stop) = each((5026, 7), (1557, 7), (4344, 11), (5180, 11))
-  scene = Plan(seed, stop, min(stop, hardest_level)).scene() else panic("no scene was found")
+  scene = scene_of(each_barely_visible_plan())
   expect checked_marks(scene.camp, scene.liar, scene.false_caster()) >= 900
 }
 

@@ -1,5 +1,6 @@
 // Checks that true and false shadows are painted alike, by comparing both with a slow model that
 // has one color and one blur.
+import ../rules/finding { scene_of }
 import ../rules/lie { Fault, Lie }
 import ../rules/plan { Plan, hardest_level, lie_size }
 import ../rules/scene { Scene }
@@ -53,7 +54,7 @@ test "on rolling ground, every kind of false shadow has the color and the blur o
   set_time_limit(120s)
   (fault, level) = (each(Fault.all), each(0, hardest_level))
   lie = Lie { fault, amount: each(-1, 1) * lie_size(fault, level) }
-  scene = Plan { ..Plan(Int(fault), 0, level), lie }.scene() else panic("no scene was found")
+  scene = scene_of(Plan { ..Plan(Int(fault), 0, level), lie })
   land = Land.all[(Int(fault) + level / 8) % 4]
   for i, caster in scene.casters() {
     (region, spine) =

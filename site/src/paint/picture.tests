@@ -1,7 +1,6 @@
-import random
+import ../rules/finding { generated_scene }
 import ../rules/lie { Fault, Lie }
 import ../rules/samples { figure_at, level_camp }
-import ../rules/scene { Scene }
 import ../world/sun { Sun }
 import ./pixels { painted }
 
@@ -41,9 +40,8 @@ test "tiles join without a seam" {
 
 test "no shadow is cut off at the edge of the region that's searched for it" {
   set_time_limit(120s)
-  var rng = random.new(each(0..3))
   lie = Lie { fault: each(Fault.all), amount: 40 }
-  scene = Scene.generate(edit rng, 6, lie) else panic("no scene was found")
+  scene = generated_scene(each(0..3), 6, lie)
   shadows =
     scene.casters().map(caster => (shadow.Shadow(caster), caster.extent(scene.camp.terrain)))
   for x in 0..2400 by 6 {

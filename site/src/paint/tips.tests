@@ -1,6 +1,7 @@
 // Checks on painted pixels that each shadow can be seen to reach the start of its line.
 import ../rules/camp { Camp }
 import ../rules/construction { Construction }
+import ../rules/finding { scene_of }
 import ../rules/lie { Fault }
 import ../rules/plan { Plan }
 import ../rules/scene { Scene }
@@ -44,7 +45,7 @@ test "a plan whose search meets a shadow that fades out early serves the same li
   set_time_limit(120s)
   (seed, stop, level, count, fault, size) =
     each((5708, 8, 8, 9, Fault.direction, 5), (5095, 7, 4, 7, Fault.length, 40))
-  scene = Plan(seed, stop, level).scene() else panic("no scene was found")
+  scene = scene_of(Plan(seed, stop, level))
   expect scene.camp.figures.size == count and scene.lie.fault == fault and scene.lie.size() == size
   expect_plain_tips(scene, Land.all[stop % 4])
 }
@@ -55,6 +56,6 @@ test "at every stop and level, every shadow that can be shown is plain close to 
   set_time_limit(120s)
   seeds = List<Int>.filled_by(108, i => i) + [156, 207, 610, 1154, 2639, 4498, 2794, 3151, 4104]
   seed = each(seeds)
-  scene = Plan(seed, seed % 12, seed / 12 % 9).scene() else panic("no scene was found")
+  scene = scene_of(Plan(seed, seed % 12, seed / 12 % 9))
   expect_plain_tips(scene, Land.all[seed % 4])
 }

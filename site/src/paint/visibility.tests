@@ -1,8 +1,8 @@
 // Checks on painted pixels that the lie in an accepted scene can be seen.
-import random
 import ../rules/evidence { visible_change }
+import ../rules/finding { each_barely_visible_plan, generated_scene, plan_after_catches, scene_of }
 import ../rules/lie { Fault, Lie }
-import ../rules/plan { Level, Plan, hardest_level, lie_size }
+import ../rules/plan { Plan, hardest_level, lie_size }
 import ../rules/scene { Scene }
 import ../world/silhouette { Body }
 import ./land { Land }
@@ -34,15 +34,10 @@ fn changed_pixels(scene: Scene, land: Land) -> Int {
 
 fn measured(scene: Scene) -> Int { visible_change(scene.camp, scene.liar, scene.false_caster()) }
 
-fn subtlest_scene(seed: Int, stop: Size, level: Level = hardest_level) -> Scene {
-  Plan(seed, stop, level).scene() else panic("no scene was found")
-}
-
 test "an accepted lie plainly changes the painted picture" {
   set_time_limit(120s)
-  var rng = random.new(each(0..2))
   lie = Lie { fault: each(Fault.all), amount: each(-25, 25) }
-  scene = Scene.generate(edit rng, 6, lie) else panic("no scene was found")
+  scene = generated_scene(each(0..2), 6, lie)
   expect changed_pixels(scene, :rose_dunes) >= least_pixels
 }
 
@@ -51,22 +46,20 @@ test "the subtlest lies that a journey serves can be seen among nine figures, in
   (fault, land) = (each(Fault.all), each(Land.all))
   lie = Lie { fault, amount: each(-1, 1) * lie_size(fault, hardest_level) }
   plan = Plan { ..Plan(Int(land), 8, hardest_level), lie }
-  scene = plan.scene() else panic("no scene was found")
+  scene = scene_of(plan)
   expect scene.camp.figures.size == 9 and changed_pixels(scene, land) >= least_pixels
 }
 
-// Of the subtle outlines in 10,000 journeys, these are among those that changed the fewest pixels.
 test "a served scene that only just passes can be seen, in every land" {
   set_time_limit(120s)
-  (seed, stop) = each((5026, 7), (1557, 7), (4344, 11), (5180, 11))
-  scene = subtlest_scene(seed, stop, level: min(stop, hardest_level))
+  scene = scene_of(each_barely_visible_plan())
   expect measured(scene) < 420 and changed_pixels(scene, each(Land.all)) >= least_pixels
 }
 
 // Of 25 camps, this one has the figure whose smallest lie changed the fewest pixels.
 test "the smallest false outline that each figure is allowed can be seen" {
   set_time_limit(120s)
-  (camp, liar, sign) = (subtlest_scene(11, 0).camp, each(0..9), each(-1, 1))
+  (camp, liar, sign) = (scene_of(Plan(11, 0, hardest_level)).camp, each(0..9), each(-1, 1))
   for size in 1..=90 {
     scene = Scene.accept(camp, liar, Lie { fault: :outline, amount: sign * size }) else continue
     expect changed_pixels(scene, :violet_heath) >= least_pixels
@@ -77,7 +70,7 @@ test "the smallest false outline that each figure is allowed can be seen" {
 test "a plan whose search meets a mere sliver of a lie serves one that can be seen" {
   set_time_limit(120s)
   (seed, stop) = each((1271, 7), (1051, 7), (2068, 9), (448, 11), (1052, 11), (339, 8))
-  scene = subtlest_scene(seed, stop, level: min(stop, hardest_level))
+  scene = scene_of(plan_after_catches(seed, stop))
   expect changed_pixels(scene, each(Land.all)) >= least_pixels
 }
 
@@ -99,6 +92,6 @@ fn changed_area(scene: Scene) -> F32 {
 test "a lie is never credited with more area than the painter changes, to within 3%" {
   set_time_limit(120s)
   lie = Lie { fault: :outline, amount: each(-1, 1) * lie_size(:outline, hardest_level) }
-  scene = Plan { ..Plan(each(0..30), 0, 0), lie }.scene() else panic("no scene was found")
+  scene = scene_of(Plan { ..Plan(each(0..30), 0, 0), lie })
   expect F32(measured(scene)) <= changed_area(scene) * 1.03
 }

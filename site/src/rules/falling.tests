@@ -4,8 +4,9 @@ import ../world/profile { Profile }
 import ../world/shadow { Caster, Shadow }
 import ../world/terrain { Terrain }
 import ./camp { Camp }
+import ./finding { scene_of }
 import ./lie { Fault, Lie }
-import ./plan { Level, Plan, lie_size }
+import ./plan { Plan, lie_size }
 import ./scene { Scene }
 
 fn ground_in_view(terrain: Terrain) -> List<Vec3> {
@@ -44,13 +45,9 @@ fn goes_through_a_hill(ground: [Vec3], scene: Scene) -> Bool {
   shaded(ground, told).any(point => is_behind_a_hill(scene.camp.terrain, told, point))
 }
 
-fn served(seed: Int, stop: Size, level: Level) -> Scene {
-  Plan(seed, stop, level).scene() else panic("no scene was found")
-}
-
 test "a shadow that's too long doesn't come out again beyond the hill where it ends" {
   (seed, stop, level) = each((521, 4, 0), (949, 3, 0), (906, 1, 1), (977, 1, 0))
-  scene = served(seed, stop, level)
+  scene = scene_of(Plan(seed, stop, level))
   expect not goes_through_a_hill(ground_in_view(scene.camp.terrain), scene)
 }
 
@@ -69,7 +66,7 @@ fn bold_scenes(camp: Camp, fault: Fault) -> List<Scene> {
 
 test "a false shadow lies only on ground that its light would have reached" {
   set_time_limit(120s)
-  camp = served(each(0..40), 0, 0).camp
+  camp = scene_of(Plan(each(0..40), 0, 0)).camp
   (ground, scenes) =
     (ground_in_view(camp.terrain), Fault.all.flat_map(fault => bold_scenes(camp, fault)))
   expect not scenes.is_empty()
@@ -86,14 +83,14 @@ fn overrun(ground: [Vec3], terrain: Terrain, caster: Caster) -> F32 {
 // In the first, an honest wagon's hood outran its pole. In the second, a false hood did.
 test "a wagon's shadow ends where its line begins, though the ground falls away beside it" {
   (seed, stop, level) = each((24, 3, 3), (543, 6, 3))
-  scene = served(seed, stop, level)
+  scene = scene_of(Plan(seed, stop, level))
   ground = ground_in_view(scene.camp.terrain)
   for caster in scene.casters() { expect overrun(ground, scene.camp.terrain, caster) < 1 }
 }
 
 test "no shadow, true or false, runs on past the point where its line begins" {
   set_time_limit(120s)
-  camp = served(each(0..40), 0, 0).camp
+  camp = scene_of(Plan(each(0..40), 0, 0)).camp
   ground = ground_in_view(camp.terrain)
   scenes = Fault.all.flat_map(fault => bold_scenes(camp, fault))
   for caster in camp.honest_casters() + scenes.map(scene => scene.false_caster()) {

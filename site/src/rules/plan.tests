@@ -1,4 +1,5 @@
 import crc { crc32 }
+import ./finding { scene_of }
 
 test "twelve camps have four lies of each kind, and open with a direction" (seed: u32) {
   faults = List.filled_by(12, stop => Plan(seed, stop, 0).lie.fault)
@@ -44,7 +45,7 @@ test "a plan gives the same scene each time, and the next stop gives another" {
 test "a journey serves the camps, liars and lies that it always has, at every level" {
   set_time_limit(120s)
   stop = each(0..9)
-  scene = Plan(424242, stop, stop).scene() else panic("no scene was found")
+  scene = scene_of(Plan(424242, stop, stop))
   (camp, liar, lie) = (scene.camp, scene.liar, scene.lie)
   cast = "{camp.figures.size} {liar + 1} {camp.figures[liar].kind.name}"
   expect "{cast} {lie.fault.name} {lie.amount} {camp.sun.bearing} {camp.sun.reach}"
@@ -84,7 +85,7 @@ test "of 1,000 camps, each has its figures and its lie, and 990 are just as they
   hundred = each(0..10)
   var checksum: u32 = 0
   for seed in 100 * hundred..100 * (hundred + 1) {
-    scene = Plan(seed, seed % 12, seed / 12 % 9).scene() else panic("no scene was found")
+    scene = scene_of(Plan(seed, seed % 12, seed / 12 % 9))
     checksum =
       crc32(checksum, "{scene.camp.figures.size} {scene.lie.fault.name} {scene.lie.amount}")
     if not replaced_seeds.has(seed) { checksum = crc32(checksum, description(scene)) }

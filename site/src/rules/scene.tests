@@ -1,4 +1,4 @@
-import random
+import ./finding { generated_scene }
 import ./lie { Fault }
 import ./samples { figure_at, level_camp }
 
@@ -25,8 +25,7 @@ test "a false shadow may not leave the picture, or cross another" {
 
 test "every honest line meets the sun, and a false direction's or length's misses it" {
   lie = Lie { fault: each(Fault.all), amount: each(-30, 30) }
-  var rng = random.new(each(0..3))
-  scene = Scene.generate(edit rng, 8, lie) else panic("no scene was found")
+  scene = generated_scene(each(0..3), 8, lie)
   for i, caster in scene.casters() {
     line = Construction(scene.camp, caster)
     gap = (line.end() - camera.sun_position(scene.camp.sun)).length()

@@ -1,8 +1,9 @@
 // How a close-up gets on with the rest of the page.
 import test_tabs { BrowserTab, css, wait }
 import ../looking { expect_view, expect_whole_picture, middle, on_desk, part_in_frame, zoom }
-import ../playing { click_at, first_scene, fresh_journey, press_each, resume, resume_after }
+import ../playing { click_at, first_plan, fresh_journey, press_each, resume, resume_after }
 import ../rules/construction { Construction }
+import ../rules/finding { scene_of }
 
 with test_tabs
 
@@ -39,7 +40,7 @@ test "looking closer changes no pick, verdict, sunline or record" {
 
 test "a close-up can be dragged, zoomed and picked from, and Z returns to it" {
   set_time_limit(120s)
-  (tab, scene) = (on_desk(resume(fresh_journey)), first_scene())
+  (tab, scene) = (on_desk(resume(fresh_journey)), scene_of(first_plan))
   press_each(tab, "2 z")
   close_up = part_in_frame(tab)
   tab.point_at(css(".zoomable-frame"), 300, 100)

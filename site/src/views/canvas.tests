@@ -4,8 +4,9 @@ import ../paint/land { Land }
 import ../paint/pixels { painted }
 import ../paint/shade { Shade }
 import ../paint/tile { Tile, pixels_across, whole_canvas }
-import ../playing { accuse, late_scene, resume_late, travel_on }
+import ../playing { accuse, late_plan, resume_late, travel_on }
 import ../rules/camp { Camp }
+import ../rules/finding { scene_of }
 import ../world/shadow { Caster }
 
 with test_tabs
@@ -53,7 +54,7 @@ fn liars_shown(tab: BrowserTab, camp: Camp, casters: [Caster], land: Land) -> Li
 test "the canvas has one false shadow during the hunt, and none once the truth is shown" {
   set_time_limit(180s)
   (stop, liar, land) = each((9, 1, Land.salt_flats), (10, 2, :amber_steppe), (11, 7, :violet_heath))
-  (tab, scene) = (resume_late(stop), late_scene(stop))
+  (tab, scene) = (resume_late(stop), scene_of(late_plan(stop)))
 
   // Neither waiting nor the key for the truth gives the lie away.
   tab.press("t")
@@ -68,7 +69,7 @@ test "the canvas has one false shadow during the hunt, and none once the truth i
 
 test "a camp that was painted ahead has its one false shadow, though the last was left mended" {
   set_time_limit(180s)
-  (tab, scene) = (resume_late(9), late_scene(10))
+  (tab, scene) = (resume_late(9), scene_of(late_plan(10)))
   accuse(tab, 1)
   tab.click("The truth")
   wait(2s)

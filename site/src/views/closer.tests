@@ -7,10 +7,10 @@ import ../looking {
   zoom, zoom_right_in,
 }
 import ../playing {
-  first_scene, fresh_journey, press_each, resume, resume_after, resume_in, resume_late,
-  touch_screen,
+  first_plan, fresh_journey, press_each, resume, resume_after, resume_in, resume_late, touch_screen,
 }
 import ../rules/construction { Construction }
+import ../rules/finding { scene_of }
 import ../watching { choose, give_verdict, open_book, watch_in }
 import ../rules/course { Course }
 
@@ -18,7 +18,7 @@ with test_tabs
 
 test "Z shows the picked figure's close-up, and then the whole picture" {
   set_time_limit(120s)
-  (tab, scene) = (on_desk(resume(fresh_journey)), first_scene())
+  (tab, scene) = (on_desk(resume(fresh_journey)), scene_of(first_plan))
   expect tab.is_disabled("Look closer")
   press_each(tab, "z")
   expect_whole_picture(tab)

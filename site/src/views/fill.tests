@@ -1,7 +1,8 @@
 // The fill that shows where a false outline differs from the true one.
 import test_tabs { BrowserTab, css, wait }
 import ../paint/tile { point_of, whole_canvas }
-import ../playing { accuse, late_scene, resume_after, resume_late, travel_on }
+import ../playing { accuse, late_plan, resume_after, resume_late, travel_on }
+import ../rules/finding { scene_of }
 import ../rules/plan { Plan }
 import ../rules/scene { Scene }
 import ../world/profile { Profile }
@@ -79,7 +80,7 @@ test "the ground that a small sail failed to shade is filled, while the lie is s
   expect tab.count(css(".fill")) == 0 and not tab.is_visible(legend)
   accuse(tab, 2)
   expect tab.is_visible(legend)
-  expect_fill(tab, late_scene(10), false)
+  expect_fill(tab, scene_of(late_plan(10)), false)
 
   shown = filled_pixels(tab)
   tab.press("t")
@@ -108,5 +109,5 @@ test "a large banner's extra shadow is filled, and a false direction's isn't" {
   wait(1s)
   expect tab.texts(css(".finding"))
     == ["The liar was number 3. In the banner mast's shadow, its banner was 75% too large."]
-  expect_fill(tab, Plan(424242, 1, 0).scene() else panic("no scene was found"), true)
+  expect_fill(tab, scene_of(Plan(424242, 1, 0)), true)
 }

@@ -3,9 +3,10 @@ import shading { vec2 }
 import test_tabs { BoundingBox, BrowserTab, css, wait }
 import ../looking { on_desk }
 import ../playing {
-  accuse, fresh_journey, late_scene, on_canvas, past, press_each, reload, resume, resume_after,
+  accuse, fresh_journey, late_plan, on_canvas, past, press_each, reload, resume, resume_after,
   resume_late, travel_on,
 }
+import ../rules/finding { scene_of }
 import ../world/profile { ground_at }
 import ../world/shadow { Caster, Shadow }
 
@@ -59,7 +60,7 @@ test "among nine figures, the subtlest direction and length miss the sun, and an
 test "there's clear sky between the sun and the subtlest false line, and its circle too" {
   set_time_limit(120s)
   (stop, liar) = each((9, 1), (11, 7))
-  (tab, sun) = (resume_late(stop), camera.sun_position(late_scene(stop).camp.sun))
+  (tab, sun) = (resume_late(stop), camera.sun_position(scene_of(late_plan(stop)).camp.sun))
   accuse(tab, liar)
   [x, y, radius] = ["cx", "cy", "r"].map(name => {
     F32(tab.attribute(css(".false .end"), name)?.to_float() else panic("no such circle"))
@@ -90,7 +91,7 @@ fn is_on_edge(scene: Scene, caster: Caster, point: Vec2) -> Bool {
 
 test "a false outline is traced along the true shadow's edge, and not its own" {
   set_time_limit(120s)
-  (tab, scene) = (resume_late(10), late_scene(10))
+  (tab, scene) = (resume_late(10), scene_of(late_plan(10)))
   accuse(tab, 2)
   dots = traced_dots(tab)
   tried = List.filled_by(40, i => dots[i * dots.size / 40])

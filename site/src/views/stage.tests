@@ -2,9 +2,10 @@ import shading { Vec2 }
 import test_tabs { BrowserTab, css, wait }
 import ../looking { on_desk }
 import ../playing {
-  click_at, first_scene, fresh_journey, late_scene, on_canvas, past, press_each, resume,
-  resume_after, resume_late,
+  click_at, first_plan, fresh_journey, late_plan, on_canvas, past, press_each, resume, resume_after,
+  resume_late,
 }
+import ../rules/finding { scene_of }
 import ../rules/plan { Plan }
 import ../world/profile { ground_at }
 import ../world/shadow { Shadow }
@@ -15,7 +16,7 @@ fn picked_numbers(tab: BrowserTab) -> List<Text> { tab.texts(css(".marker[aria-p
 
 test "a click on a shadow picks its figure, whether or not the view is zoomed" {
   set_time_limit(120s)
-  (tab, scene) = (resume(fresh_journey), first_scene())
+  (tab, scene) = (resume(fresh_journey), scene_of(first_plan))
   tips = scene.casters().map(caster => camera.project(caster.tip(scene.camp.terrain).point))
   for i, tip in reverse tips {
     click_at(tab, tip)
@@ -81,7 +82,7 @@ fn owner_of(scene: Scene, point: Vec2) -> Size? {
 
 test "a click on any part of a figure or a shadow picks its owner" {
   set_time_limit(180s)
-  (tab, scene) = (resume_crowded(), Plan(310, 6, 1).scene() else panic("no scene was found"))
+  (tab, scene) = (resume_crowded(), scene_of(Plan(310, 6, 1)))
   var clicks = 0
   for x in 440..1500 by 24 {
     for y in 490..940 by 32 {
@@ -104,7 +105,7 @@ test "a click on any part of a figure or a shadow picks its owner" {
 // Ground under a label isn't counted as visible, which is only right if the number is drawn there.
 test "each number stays within the room that's kept for it, on a desk and on a phone" {
   set_time_limit(120s)
-  (tab, scene) = (resume_late(10), late_scene(10))
+  (tab, scene) = (resume_late(10), scene_of(late_plan(10)))
   for (width, height) in [(1280, 800), (390, 800)] {
     tab.resize(width, height)
     wait(1s)

@@ -5,10 +5,10 @@ import ../looking {
   window_of, zoom, zoom_right_in,
 }
 import ../playing {
-  accuse, first_scene, fresh_journey, press_each, reload, resume, resume_in, touch_screen,
-  travel_on,
+  accuse, first_plan, fresh_journey, press_each, reload, resume, resume_in, touch_screen, travel_on,
 }
 import ../rules/construction { Construction }
+import ../rules/finding { scene_of }
 
 with test_tabs
 
@@ -20,7 +20,7 @@ fn expect_stage_in_window(tab: BrowserTab, width: Int, height: Int) {
 }
 
 fn expect_the_masts_close_up(tab: BrowserTab) {
-  scene = first_scene()
+  scene = scene_of(first_plan)
   expect_view(tab, 1.7, 2.1, 572, 706)
   expect are_inside(tab, parts_of_figure(3), frame_of(tab))
     and part_in_frame(tab).has(Construction(scene.camp, scene.casters()[2]).tip)
