@@ -72,24 +72,31 @@ fn description(scene: Scene) -> Text {
   "{scene.liar} {camp.sun.bearing} {camp.sun.reach} {waves.join(" ")} {figures.join(" ")}"
 }
 
-const checksums: [u32] = [
-  181478263, 475721939, 1204757025, 2133972321, 1153766440,
-  899050580, 3830250208, 883064134, 3663609598, 871211031,
-]
-
-// These had a faint tip when the checksums were taken. At most 20 in 1,000 may be replaced.
-const replaced_seeds = [97, 156, 186, 207, 349, 360, 610, 690, 827, 926]
-
-test "of 1,000 camps, each has its figures and its lie, and 990 are just as they always were" {
-  set_time_limit(240s)
-  hundred = each(0..10)
+// Sums up a hundred camps, which run through the stops and the levels.
+fn checksum_of(hundred: Int) -> u32 {
   var checksum: u32 = 0
   for seed in 100 * hundred..100 * (hundred + 1) {
     scene = scene_of(Plan(seed, seed % 12, seed / 12 % 9))
     checksum =
       crc32(checksum, "{scene.camp.figures.size} {scene.lie.fault.name} {scene.lie.amount}")
-    if not replaced_seeds.has(seed) { checksum = crc32(checksum, description(scene)) }
+    checksum = crc32(checksum, description(scene))
   }
 
-  expect checksum == checksums[hundred]
+  checksum
+}
+
+// These pin the camps that saved journeys and watches have, so if they stop matching, that's
+// usually a bug. Renew them only for a change that's meant to alter camps, and say in its commit
+// how many it alters. This prints the new ones:
+//
+//     stet eval site/src/rules/plan.stet 'checksum_of(each(0..10))'
+const checksums: [u32] = [
+  27296523, 891546033, 582675180, 3237928491, 1153766440,
+  899050580, 3268240275, 883064134, 3387123643, 2763058728,
+]
+
+test "1,000 plans give just the camps that they always have" {
+  set_time_limit(240s)
+  hundred = each(0..10)
+  expect checksum_of(hundred) == checksums[hundred]
 }
